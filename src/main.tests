@@ -1,0 +1,91 @@
+// These tests run the real main on a simulated network, disk and clock.
+import server/scenarios { checkpoint, power_loss, send_sigterm, set_disk_fault, start, write_bytes }
+
+with scenarios
+
+fn with_server(scenario: fn()) {
+  scenarios.run(main, settings: ["--listen", "127.0.0.1:8090"], scenario)
+}
+
+// Opens a connection under a name, and reads its greeting.
+fn connect(connection: Str) {
+  expect write_bytes(connection, "", 1s).bytes().starts_with("OK ")
+}
+
+// Returns the whole reply, which is empty if there wasn't one.
+fn exchange(connection: Str, request: Str) -> Text {
+  write_bytes(connection, "{request}\n", 10s).bytes().utf8_lossy()
+}
+
+// Returns the reply's first line.
+fn send(connection: Str, request: Str) -> Text { exchange(connection, request).cut('\n').0 }
+
+// Connects, starts a test and returns its key.
+fn start_test(connection: Str, ship: Str) -> Text {
+  connect(connection)
+  reply = send(connection, "NEW {ship}")
+  reply.words().get(1) else panic("no key")
+}
+
+test "a test opens only with its own key, even after a power failure" {
+  with_server(() => {
+    petrel = start_test("ann", "MV Petrel")
+    tern = start_test("bo", "Tern")
+    power_loss()
+    start([])
+
+    connect("cy")
+    expect send("cy", "OPEN {petrel}") == "OK opened the test of MV Petrel"
+    expect send("cy", "open {tern}") == "OK opened the test of Tern"
+    expect send("cy", "OPEN {tern[1..]}") == "ERR missing no test has that key"
+  })
+}
+
+test "a stranger's unknown line closes the connection, and an architect's slip doesn't" {
+  with_server(() => {
+    connect("stranger")
+    reply = write_bytes("stranger", "HELO\nNEW Tern\n", 1s)
+    expect reply.bytes() == "ERR unknown there's no such command; HELP lists them\nBYE\n"
+    expect reply.is_closed()
+
+    _ = start_test("ann", "Tern")
+    expect send("ann", "HLEP").starts_with("ERR unknown")
+    expect send("ann", "OPEN") == "ERR usage write OPEN <key>"
+    expect send("ann", "HELP") == "OK commands"
+    expect exchange("ann", "QUIT") == "BYE\n"
+  })
+}
+
+test "a line that's too long ends the connection" {
+  with_server(() => {
+    connect("ann")
+    expect exchange("ann", "NEW {"x".repeat(2_000)}") == "BYE that line is too long\n"
+  })
+}
+
+test "one address can't start tests without end" {
+  with_server(() => {
+    connect("ann")
+    for _ in 0..100 { expect send("ann", "NEW Tern").starts_with("OK") }
+    expect send("ann", "NEW Tern") == "ERR full an address may start 100 tests in a day"
+  })
+}
+
+test "a test that can't be saved gets no key" {
+  with_server(() => {
+    connect("ann")
+    set_disk_fault(:full)
+    expect send("ann", "NEW Tern").starts_with("ERR down")
+  })
+}
+
+test "a shutdown says goodbye to an idle architect, and doesn't wait" {
+  with_server(() => {
+    _ = start_test("ann", "Tern")
+    since = checkpoint()
+    send_sigterm()
+    expect since.exit_codes() == [0]
+    expect checkpoint().at - since.at < 1000
+    expect write_bytes("ann", "", 1s).bytes() == "BYE the server is stopping\n"
+  })
+}

@@ -1,0 +1,13 @@
+// Why a request was refused. A refused request changes nothing.
+
+// The code is for programs, and the message is for the architect.
+pub data Refusal { code: Code, message: Text }
+
+pub type Code =
+  | unknown  // There's no such command.
+  | usage    // An argument is missing, malformed or out of range.
+  | missing  // Nothing has that key, name or number.
+  | early    // Something else has to be done first.
+  | full     // A quota has been reached.
+
+pub fn Refusal.new(code: Code, message: Str) -> Refusal { Refusal { code, message } }

@@ -1,0 +1,31 @@
+// The stored tests, and the rules that every change to them has to follow.
+import sha256
+import server/saved_state
+import server/store
+import ./inclining { Inclining }
+import ./refusal { Refusal }
+
+// A test is stored under its key's hash, so that a copy of the data opens no test on the server.
+pub type TestId = [u8; 32]
+
+pub fn id_for(key: Str) -> TestId { sha256.sha256(key) }
+
+pub type State { tests: store.Table<TestId, Inclining> = store.Table() }
+
+pub State is store.Tables
+
+pub const database = saved_state.Database<State>.new()
+
+pub State is saved_state.Stored {
+  // This runs after every change, and nothing is saved if a rule is broken.
+  fn rules(before: State, after: State, edit tx: saved_state.Tx) {
+    are_kept = after.tests.all_changes(before.tests, (_, _, now) => now is not none)
+    tx.guard_rule("a test is never removed", are_kept)
+  }
+}
+
+pub fn State.add(edit self, id: TestId, inclining: Inclining) { @tests.insert(id, inclining) }
+
+pub fn State.find(self, id: TestId) -> Inclining {
+  @tests.get(id) else fail Refusal(:missing, "no test has that key")
+}

@@ -1,0 +1,107 @@
+// Handles one connection. A change gets its reply only once it's safely on disk.
+import codec
+import error
+import net
+import server/listener
+import server/rate
+import server/rules
+import ./inclining { Inclining }
+import ./protocol { Answer, Request }
+import ./refusal { Refusal }
+import ./state { database, TestId }
+import ./units { Label }
+
+const max_line_size = 1_024
+const new_tests = rate.Rate { name: "new tests", n: 100, per: 24h }
+
+// A crane can take a long time over a weight, and the pendulums then have to settle.
+pub const options: listener.Options = listener.Options {
+  idle_timeout: 2h,
+  request_read_timeout: 10m,
+  shutdown_timeout: 4s,
+}
+
+type Session { source: u64, opened: TestId? = none }
+
+// A reply, and what the connection does after it.
+type Turn = go_on(Text) | hang_up(Text)
+
+pub fn handle_connection(edit connection: listener.Connection) {
+  var session = Session { source: connection.source() }
+  var turn = Turn.go_on("OK inclining test server; HELP lists the commands\n")
+  loop {
+    match turn {
+      :go_on(reply) => connection.send("{reply}NEXT {session.prompt()}\n")
+      :hang_up(reply) => return connection.send("{reply}BYE\n")
+    }
+
+    connection.mark_idle()  // A shutdown doesn't wait for a connection that is between requests.
+    turn = session.respond(connection.read_line(max_line_size))
+  }
+}
+
+pub fn send_goodbye(socket: net.Conn, reason: listener.EndReason) {
+  match reason {
+    :full => _ = Net.write(socket, "BYE the server is full\n")
+    :draining => _ = Net.write(socket, "BYE the server is stopping\n")
+    :idle => _ = Net.write(socket, "BYE the line was idle for too long\n")
+    :too_long => _ = Net.write(socket, "BYE that line is too long\n")
+    :stopped(_) | :closed | :aborted => {}
+  }
+}
+
+fn Session.respond(edit self, line: [u8]) -> Turn {
+  @run(protocol.parse(line)) catch e {
+    match e {
+      // A stranger may be speaking another protocol, so its later lines mustn't run as commands.
+      Refusal(refusal) if refusal.code is :unknown and @opened is none =>
+        :hang_up(protocol.refused(refusal))
+      Refusal(refusal) => :go_on(protocol.refused(refusal))
+      error.Error(failure) => {
+        Log.line("can't save a change: {failure}")
+        :hang_up("ERR down that may not have been saved; check before you repeat it\n")
+      }
+    }
+  }
+}
+
+fn Session.run(edit self, request: Request) -> Turn {
+  answer = match request {
+    :new(ship) => @start(ship)
+    :open(key) => @open(key)
+    :help => Answer { summary: "commands", details: protocol.help() }
+    :quit => return :hang_up("")
+  }
+
+  :go_on(protocol.ok(answer))
+}
+
+fn Session.start(edit self, ship: Label) -> Answer {
+  @opened = none
+  if not rate.spend(new_tests, "{@source}", 1) {
+    fail Refusal(:full, "an address may start {new_tests.n} tests in a day")
+  }
+
+  key = codec.hex(Random.bytes(16))
+  id = state.id_for(key)
+  database.change(rules.no_caller(), (saved, _) => saved.add(id, Inclining(ship)))
+  @opened = id
+  Answer { summary: "{key} is the key to the test of {ship}; keep it" }
+}
+
+fn Session.open(edit self, key: Str) -> Answer {
+  // If the key is wrong, the lines that follow mustn't go to the ship that was open before.
+  @opened = none
+  id = state.id_for(key)
+  inclining = database.state().find(id)
+  @opened = id
+  Answer { summary: "opened the test of {inclining.ship}" }
+}
+
+fn Session.prompt(self) -> Text {
+  if @opened is none {
+    "NEW <ship> to start a test, or OPEN <key> to return to one"
+  } else {
+    "QUIT"
+  }
+}
