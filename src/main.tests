@@ -89,3 +89,12 @@ test "a shutdown says goodbye to an idle architect, and doesn't wait" {
     expect write_bytes("ann", "", 1s).bytes() == "BYE the server is stopping\n"
   })
 }
+
+test "after a wrong key, commands don't go to the ship that was open before" {
+  with_server(() => {
+    _ = start_test("ann", "Tern")
+    expect send("ann", "HULL 60 12 1.025").starts_with("OK")
+    expect send("ann", "OPEN 0123").starts_with("ERR missing")
+    expect send("ann", "HULL 90 15 1.025") == "ERR early start a NEW test or OPEN one first"
+  })
+}

@@ -1,18 +1,27 @@
 // Parses a line into a request, and lays out a reply.
+import ./arguments { density, heel, label, length, mass, position, torque }
+import ./hull { Particulars, Row, Waterline }
 import ./layout { columns }
 import ./refusal { Refusal }
-import ./units { Label }
+import ./units { Label, Length }
 
-pub type Request = new(ship: Label) | open(key: Text) | help | quit
+pub type Request = new(ship: Label) | open(key: Text) | command(Command) | help | quit
 
-table Verb | arguments: Str | purpose: Str {
-  new      | "<ship>"       | "start a test, and get its key"
-  open     | "<key>"        | "return to a test, or join it"
-  help     | ""             | "list the commands"
-  quit     | ""             | "hang up"
+// A command changes the test that's open.
+pub type Command = hull(Particulars) | row(Row) | drop_row(draft: Length) | afloat(Waterline)
+
+pub table Verb | arguments: Str                       | purpose: Str {
+  new          | "<ship>"                             | "start a test, and get its key"
+  open         | "<key>"                              | "return to a test, or join it"
+  hull         | "<length> <breadth> <table-density>" | "give the hull's particulars"
+  row          | "<draft> <displacement> <KM> <LCB> <LCF> <MCT>" | "add a line of the flotation table"
+  afloat       | "<aft-draft> <forward-draft> <density> <list>" | "say how she floats today"
+  drop         | "ROW <draft>"                        | "take back an entry"
+  help         | ""                                   | "list the commands"
+  quit         | ""                                   | "hang up"
 }
 
-fn Verb.usage(self) -> Text { "{@name.upper_ascii()} {@arguments}".trim_end() }
+pub fn Verb.usage(self) -> Text { "{@name.upper_ascii()} {@arguments}".trim_end() }
 
 pub fn help() -> List<Text> {
   columns(Verb.all.map(verb => [verb.usage(), verb.purpose]), [])
@@ -23,21 +32,47 @@ pub fn parse(line: [u8]) -> Request {
   words = text.words().list()
   verb = Verb.from_name((words.first() else "").lower_ascii())
     else fail Refusal(:unknown, "there's no such command; HELP lists them")
+
+  // A refusal may quote a word, and mustn't send control codes to a terminal.
+  if not words.all(word => units.is_printable(word)) {
+    fail Refusal(:usage, "that line has a control character")
+  }
+
   match (verb, words[1..]) {
-    (:new, [_, ..]) => :new(parse_label(words[1..]))
+    (:new, [_, ..]) => :new(label(words[1..]))
     (:open, [key]) => :open(key.lower_ascii())
     (:help, []) => :help
     (:quit, []) => :quit
+    else => :command(parse_command(verb, words[1..]))
+  }
+}
+
+fn parse_command(verb: Verb, words: [Str]) -> Command {
+  match (verb, words) {
+    (:hull, [long, wide, water]) =>
+      :hull(Particulars { length: length(long), breadth: length(wide), density: density(water) })
+    (:row, [draft, displacement, km, lcb, lcf, mct]) => :row(Row {
+      draft: length(draft),
+      displacement: mass(displacement),
+      km: length(km),
+      lcb: position(lcb),
+      lcf: position(lcf),
+      mct: torque(mct),
+    })
+    (:afloat, [aft, forward, water, list]) => :afloat(Waterline {
+      aft: length(aft),
+      forward: length(forward),
+      density: density(water),
+      list: heel(list),
+    })
+    (:drop, [kind, draft]) if kind.equals_no_case_ascii("row") => :drop_row(length(draft))
     else => fail Refusal(:usage, "write {verb.usage()}")
   }
 }
 
-fn parse_label(words: [Str]) -> Label {
-  Label.of(words.join(" "))
-    else fail Refusal(:usage, "a name or a remark is 1 to 120 bytes of printable text")
-}
-
 pub data Answer { summary: Text, details: List<Text> = [] }
+
+pub fn Answer.new(summary: Str) -> Answer { Answer { summary } }
 
 pub fn ok(answer: Answer) -> Text {
   "OK {answer.summary}\n" + answer.details.map(detail => "  {detail}\n").join("")

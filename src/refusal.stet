@@ -4,10 +4,12 @@
 pub data Refusal { code: Code, message: Text }
 
 pub type Code =
-  | unknown  // There's no such command.
-  | usage    // An argument is missing, malformed or out of range.
-  | missing  // Nothing has that key, name or number.
-  | early    // Something else has to be done first.
-  | full     // A quota has been reached.
+  | unknown      // There's no such command.
+  | usage        // An argument is missing, malformed or out of range.
+  | missing      // Nothing has that key, name or number.
+  | exists       // Something already has that name.
+  | implausible  // The figures can't all be true of a ship.
+  | early        // Something else has to be done first.
+  | full         // A quota has been reached.
 
 pub fn Refusal.new(code: Code, message: Str) -> Refusal { Refusal { code, message } }

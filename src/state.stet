@@ -29,3 +29,5 @@ pub fn State.add(edit self, id: TestId, inclining: Inclining) { @tests.insert(id
 pub fn State.find(self, id: TestId) -> Inclining {
   @tests.get(id) else fail Refusal(:missing, "no test has that key")
 }
+
+pub fn State.replace(edit self, id: TestId, take inclining: Inclining) { @tests.put(id, inclining) }

@@ -5,8 +5,10 @@ import net
 import server/listener
 import server/rate
 import server/rules
+import ./commands
+import ./guide
 import ./inclining { Inclining }
-import ./protocol { Answer, Request }
+import ./protocol { Answer, Command, Request }
 import ./refusal { Refusal }
 import ./state { database, TestId }
 import ./units { Label }
@@ -69,6 +71,7 @@ fn Session.run(edit self, request: Request) -> Turn {
   answer = match request {
     :new(ship) => @start(ship)
     :open(key) => @open(key)
+    :command(command) => apply(@open_id(), command)
     :help => Answer { summary: "commands", details: protocol.help() }
     :quit => return :hang_up("")
   }
@@ -86,7 +89,7 @@ fn Session.start(edit self, ship: Label) -> Answer {
   id = state.id_for(key)
   database.change(rules.no_caller(), (saved, _) => saved.add(id, Inclining(ship)))
   @opened = id
-  Answer { summary: "{key} is the key to the test of {ship}; keep it" }
+  Answer("{key} is the key to the test of {ship}; keep it")
 }
 
 fn Session.open(edit self, key: Str) -> Answer {
@@ -95,13 +98,24 @@ fn Session.open(edit self, key: Str) -> Answer {
   id = state.id_for(key)
   inclining = database.state().find(id)
   @opened = id
-  Answer { summary: "opened the test of {inclining.ship}" }
+  Answer("opened the test of {inclining.ship}")
+}
+
+fn Session.open_id(self) -> TestId {
+  @opened else fail Refusal(:early, "start a NEW test or OPEN one first")
+}
+
+// The test is read and replaced in one change, so a command sees all that others did before it.
+fn apply(id: TestId, command: Command) -> Answer {
+  database.change(rules.no_caller(), (saved, _) => {
+    var inclining = saved.find(id)
+    answer = commands.run(edit inclining, command)
+    saved.replace(id, inclining)
+    answer
+  })
 }
 
 fn Session.prompt(self) -> Text {
-  if @opened is none {
-    "NEW <ship> to start a test, or OPEN <key> to return to one"
-  } else {
-    "QUIT"
-  }
+  id = @opened else return guide.no_test_open
+  guide.next_step(database.state().find(id) catch _ { panic("a test is never removed") })
 }

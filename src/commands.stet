@@ -1,0 +1,24 @@
+// Carries out a command on a draft of one test. The draft is discarded if the command is refused.
+import ./inclining { Inclining }
+import ./protocol { Answer, Command }
+
+pub fn run(edit inclining: Inclining, command: Command) -> Answer {
+  match command {
+    :hull(particulars) => {
+      inclining.hull_to_edit().set_particulars(particulars)
+      Answer("the hull is {particulars.length} m by {particulars.breadth} m")
+    }
+    :row(row) => {
+      inclining.hull_to_edit().add_row(row)
+      Answer("the table has {inclining.hull.rows.size.with_noun("row", "rows")}")
+    }
+    :drop_row(draft) => {
+      inclining.hull_to_edit().drop_row(draft)
+      Answer("dropped the row for {draft} m")
+    }
+    :afloat(waterline) => {
+      flotation = inclining.hull_to_edit().set_waterline(waterline)
+      Answer("she displaces {flotation.displacement} t at a draft of {flotation.draft} m")
+    }
+  }
+}

@@ -1,0 +1,17 @@
+// Decides what the architect should do next. It's advice: any command that's allowed is accepted.
+import ./inclining { Inclining }
+import ./protocol { Verb }
+
+pub const no_test_open = "NEW <ship> to start a test, or OPEN <key> to return to one"
+
+pub fn next_step(inclining: Inclining) -> Text {
+  hull = inclining.hull
+  if hull.particulars is none { return Verb.hull.usage() }
+  if hull.rows.size < 2 {
+    return "{Verb.row.usage()} for each line of the flotation table"
+  }
+
+  if hull.waterline is none { return "{Verb.afloat.usage()} once every ROW is in" }
+  _ = hull.flotation() catch refusal { return "ROW or AFLOAT, since {refusal.message}" }
+  "QUIT"
+}
