@@ -1,13 +1,24 @@
 // Reads one word of a request as a name or a measurement.
 import ./refusal { Refusal }
 import ./units {
-  Degrees, Density, Heel, Label, Length, Mass, Metres, Position, TonneMetres, Tonnes,
+  Degrees, Density, Heel, Label, Length, Load, Mass, Name, Metres, Position, TonneMetres, Tonnes,
   TonnesPerCubicMetre, Torque,
 }
 
 pub fn label(words: [Str]) -> Label {
   Label.of(words.join(" "))
-    else fail Refusal(:usage, "a name or a remark is 1 to 120 bytes of printable text")
+    else fail Refusal(:usage, "a ship's name or a remark is 1 to 120 bytes of printable text")
+}
+
+pub fn name(word: Str) -> Name {
+  Name.of(word.lower_ascii()) else fail Refusal(
+    :usage,
+    "a name is 1 to 40 ASCII letters, digits, dots, dashes or underscores",
+  )
+}
+
+pub fn load(tonnes: Str, lcg: Str, tcg: Str, vcg: Str) -> Load {
+  Load { mass: mass(tonnes), lcg: position(lcg), tcg: position(tcg), vcg: position(vcg) }
 }
 
 pub fn mass(word: Str) -> Mass {

@@ -20,5 +20,17 @@ pub fn run(edit inclining: Inclining, command: Command) -> Answer {
       flotation = inclining.hull_to_edit().set_waterline(waterline)
       Answer("she displaces {flotation.displacement} t at a draft of {flotation.draft} m")
     }
+    :item(item) => {
+      inclining.survey_to_edit().add(item)
+      Answer("{item.name} is in the survey")
+    }
+    :drop_item(name) => {
+      inclining.survey_to_edit().drop(name)
+      Answer("dropped {name} from the survey")
+    }
+    :surveyed => {
+      inclining.survey_to_edit().complete()
+      Answer("the survey has {inclining.survey.items.size.with_noun("item", "items")}")
+    }
   }
 }

@@ -13,5 +13,9 @@ pub fn next_step(inclining: Inclining) -> Text {
 
   if hull.waterline is none { return "{Verb.afloat.usage()} once every ROW is in" }
   _ = hull.flotation() catch refusal { return "ROW or AFLOAT, since {refusal.message}" }
+  if not inclining.survey.is_complete {
+    return "{Verb.remove.usage()}, ADD or TANK for each item, and then SURVEYED"
+  }
+
   "QUIT"
 }

@@ -1,24 +1,36 @@
 // Parses a line into a request, and lays out a reply.
-import ./arguments { density, heel, label, length, mass, position, torque }
+import ./arguments { density, heel, label, length, load, mass, name, position, torque }
 import ./hull { Particulars, Row, Waterline }
 import ./layout { columns }
 import ./refusal { Refusal }
-import ./units { Label, Length }
+import ./survey { Item }
+import ./units { Label, Length, Name }
 
 pub type Request = new(ship: Label) | open(key: Text) | command(Command) | help | quit
 
 // A command changes the test that's open.
-pub type Command = hull(Particulars) | row(Row) | drop_row(draft: Length) | afloat(Waterline)
+pub type Command =
+  | hull(Particulars)
+  | row(Row)
+  | drop_row(draft: Length)
+  | afloat(Waterline)
+  | item(Item)
+  | drop_item(Name)
+  | surveyed
 
-pub table Verb | arguments: Str                       | purpose: Str {
-  new          | "<ship>"                             | "start a test, and get its key"
-  open         | "<key>"                              | "return to a test, or join it"
-  hull         | "<length> <breadth> <table-density>" | "give the hull's particulars"
+pub table Verb | arguments: Str                            | purpose: Str {
+  new          | "<ship>"                                  | "start a test, and get its key"
+  open         | "<key>"                                   | "return to a test, or join it"
+  hull         | "<length> <breadth> <table-density>"      | "give the hull's particulars"
   row          | "<draft> <displacement> <KM> <LCB> <LCF> <MCT>" | "add a line of the flotation table"
   afloat       | "<aft-draft> <forward-draft> <density> <list>" | "say how she floats today"
-  drop         | "ROW <draft>"                        | "take back an entry"
-  help         | ""                                   | "list the commands"
-  quit         | ""                                   | "hang up"
+  remove       | "<item> <tonnes> <LCG> <TCG> <VCG>"       | "survey what doesn't belong aboard"
+  add          | "<item> <tonnes> <LCG> <TCG> <VCG>"       | "survey what's missing"
+  tank         | "<item> <tonnes> <LCG> <TCG> <VCG> <FSM>" | "survey a tank's contents"
+  surveyed     | ""                                        | "say that the survey is complete"
+  drop         | "ROW <draft> | ITEM <item>"               | "take back an entry"
+  help         | ""                                        | "list the commands"
+  quit         | ""                                        | "hang up"
 }
 
 pub fn Verb.usage(self) -> Text { "{@name.upper_ascii()} {@arguments}".trim_end() }
@@ -65,6 +77,14 @@ fn parse_command(verb: Verb, words: [Str]) -> Command {
       density: density(water),
       list: heel(list),
     })
+    (:remove, [item, tonnes, lcg, tcg, vcg]) =>
+      :item(Item { name: name(item), kind: :remove, load: load(tonnes, lcg, tcg, vcg) })
+    (:add, [item, tonnes, lcg, tcg, vcg]) =>
+      :item(Item { name: name(item), kind: :add, load: load(tonnes, lcg, tcg, vcg) })
+    (:tank, [item, tonnes, lcg, tcg, vcg, fsm]) =>
+      :item(Item { name: name(item), kind: :tank(torque(fsm)), load: load(tonnes, lcg, tcg, vcg) })
+    (:surveyed, []) => :surveyed
+    (:drop, [kind, item]) if kind.equals_no_case_ascii("item") => :drop_item(name(item))
     (:drop, [kind, draft]) if kind.equals_no_case_ascii("row") => :drop_row(length(draft))
     else => fail Refusal(:usage, "write {verb.usage()}")
   }

@@ -17,7 +17,16 @@ pub type Heel = Degrees where -10 <= it <= 10  // Positive to starboard.
 // Forward of the aft perpendicular, to starboard of the centerline, or above the keel.
 pub type Position = Metres where -1_000 <= it <= 1_000
 
+// A mass, and where its center of gravity is.
+pub data Load { mass: Mass, lcg: Position, tcg: Position, vcg: Position }
+
+// A name is one word, which commands refer to. A label is free text.
+pub type Name = Text where is_name(it)
 pub type Label = Text where is_label(it)
+
+fn is_name(text: Str) -> Bool {
+  1 <= text.size <= 40 and text.bytes.all(c => c is 'a'..='z' | '0'..='9' | '-' | '_' | '.')
+}
 
 fn is_label(text: Str) -> Bool { 1 <= text.size <= 120 and is_printable(text) }
 

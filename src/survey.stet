@@ -1,0 +1,73 @@
+// The survey of what's aboard, and the sum that takes the ship as tested to the empty ship.
+import server/store
+import ./refusal { Refusal }
+import ./units { Load, Mass, Metres, Name, Position, TonneMetres, Tonnes, Torque }
+
+const max_items = 2_000
+
+pub type Kind =
+  | remove                      // It's aboard, and isn't part of the empty ship.
+  | add                         // It's part of the empty ship, and isn't aboard yet.
+  | tank(free_surface: Torque)  // A liquid, which also runs to the low side as she tilts.
+
+pub data Item { name: Name, kind: Kind, load: Load }
+
+pub type Survey { pub readonly items: List<Item> = [], pub readonly is_complete: Bool = false }
+
+pub Survey is store.Row
+
+pub fn Survey.new() -> Survey { Survey {} }
+
+pub fn Survey.add(edit self, item: Item) {
+  if @items.any(other => other.name == item.name) {
+    fail Refusal(:exists, "{item.name} is in the survey; use another name, or DROP ITEM it first")
+  }
+
+  if @items.size >= max_items { fail Refusal(:full, "a survey may have {max_items} items") }
+  @items.push(item)
+}
+
+pub fn Survey.drop(edit self, name: Name) {
+  at = @items.find_where(item => item.name == name)
+    else fail Refusal(:missing, "{name} isn't in the survey")
+  _ = @items.remove(at)
+}
+
+pub fn Survey.complete(edit self) { @is_complete = true }
+
+pub fn Survey.free_surface(self) -> TonneMetres {
+  @items.sum(item => match item.kind {
+    :tank(free_surface) => TonneMetres(free_surface)
+    :remove | :add => TonneMetres(0)
+  })
+}
+
+pub fn Survey.empty_ship(self, tested: Load, test_weights: [Load]) -> Load {
+  kilograms = @net(tested, test_weights, load => load.mass.units)
+  mass = Mass.of(Tonnes.units(kilograms)) else fail Refusal(
+    :implausible,
+    "the survey leaves an empty ship of {Tonnes.units(kilograms)} t",
+  )
+  Load {
+    mass,
+    lcg: center(@net(tested, test_weights, load => load.mass.units * load.lcg.units), mass),
+    tcg: center(@net(tested, test_weights, load => load.mass.units * load.tcg.units), mass),
+    vcg: center(@net(tested, test_weights, load => load.mass.units * load.vcg.units), mass),
+  }
+}
+
+// Returns the empty ship's share of an amount that adds up, such as a mass or a moment.
+fn Survey.net(self, tested: Load, test_weights: [Load], amount: fn(Load) -> Int) -> Int {
+  surveyed =
+    @items.sum(item => if item.kind is :add { amount(item.load) } else { -amount(item.load) })
+  amount(tested) - test_weights.sum(weight => amount(weight)) + surveyed
+}
+
+// The moment is in kilogram-millimetres.
+fn center(moment: Int, mass: Mass) -> Position {
+  millimetres = moment.mul_div(1, mass.units, :half_even) else panic("a mass is at least 1 kg")
+  Position.of(Metres.units(millimetres)) else fail Refusal(
+    :implausible,
+    "the survey puts her center of gravity {Metres.units(millimetres)} m away",
+  )
+}
