@@ -11,6 +11,20 @@ pub const table_lines: List<Text> = [
   "ROW 2.5 1845 6.05 30 30 36.9",
 ]
 
+// She displaces 1476 t, and moving a weight across shifts 73.8 t.m. If her GM is 2.5 m, that tilts
+// her by 1 in 50, and swings the pendulums by 100 mm and 80 mm.
+pub const prepared_lines: List<Text> = table_lines + [
+  "AFLOAT 2 2 1.025 0",
+  "REMOVE staging 6.48 40 0 9",
+  "SURVEYED",
+  "WEIGHT a 7.38 28 -5 4.5",
+  "WEIGHT b 7.38 32 -5 4.5",
+  "WEIGHT c 7.38 26 5 4.5",
+  "WEIGHT d 7.38 34 5 4.5",
+  "PENDULUM fore 5",
+  "PENDULUM aft 4",
+]
+
 // Returns the reply without its prompt. As in the server, a refused command's draft is discarded.
 pub fn send(edit inclining: Inclining, line: Str) -> Text {
   var draft = copy inclining

@@ -1,6 +1,7 @@
 // Carries out a command on a draft of one test. The draft is discarded if the command is refused.
 import ./inclining { Inclining }
 import ./protocol { Answer, Command }
+import ./units { to_tonne_metres }
 
 pub fn run(edit inclining: Inclining, command: Command) -> Answer {
   match command {
@@ -31,6 +32,32 @@ pub fn run(edit inclining: Inclining, command: Command) -> Answer {
     :surveyed => {
       inclining.survey_to_edit().complete()
       Answer("the survey has {inclining.survey.items.size.with_noun("item", "items")}")
+    }
+    :weight(name, start) => {
+      inclining.add_weight(name, start)
+      Answer("{name} starts at {start.tcg} m")
+    }
+    :drop_weight(name) => {
+      inclining.drop_weight(name)
+      Answer("dropped the weight {name}")
+    }
+    :pendulum(pendulum) => {
+      inclining.hang_pendulum(pendulum)
+      Answer("{pendulum.name} is {pendulum.length} m long")
+    }
+    :drop_pendulum(name) => {
+      inclining.drop_pendulum(name)
+      Answer("dropped the pendulum {name}")
+    }
+    :begin => {
+      inclining.begin()
+      Answer("the moves have begun")
+    }
+    :move(weight, from, to) => {
+      step = inclining.next_step()
+      inclining.move_weight(weight, from, to)
+      moment = to_tonne_metres(inclining.deck.moment())
+      Answer("step {step}: {weight} stands at {to} m; the shifted moment is {moment} t.m")
     }
   }
 }

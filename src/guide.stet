@@ -17,5 +17,14 @@ pub fn next_step(inclining: Inclining) -> Text {
     return "{Verb.remove.usage()}, ADD or TANK for each item, and then SURVEYED"
   }
 
-  "QUIT"
+  if inclining.deck.weights.is_empty() {
+    return "{Verb.weight.usage()} for each test weight, with some on each side"
+  }
+
+  if inclining.logbook.pendulums.is_empty() {
+    return "{Verb.pendulum.usage()} once every WEIGHT is in"
+  }
+
+  if inclining.stage is :preparing { return "BEGIN once every WEIGHT and PENDULUM is in" }
+  Verb.move.usage()
 }

@@ -38,6 +38,12 @@ pub fn Hull.new() -> Hull { Hull {} }
 
 pub fn Hull.set_particulars(edit self, particulars: Particulars) { @particulars = particulars }
 
+fn Hull.entered_particulars(self) -> Particulars {
+  @particulars else fail Refusal(:early, "enter the HULL first")
+}
+
+pub fn Hull.breadth(self) -> Length { @entered_particulars().breadth }
+
 pub fn Hull.add_row(edit self, row: Row) {
   if @rows.size >= max_rows { fail Refusal(:full, "a table may have {max_rows} rows") }
   for other in @rows {
@@ -74,7 +80,7 @@ pub fn Hull.flotation(self) -> Flotation {
 }
 
 fn Hull.flotation_at(self, waterline: Waterline) -> Flotation {
-  particulars = @particulars else fail Refusal(:early, "enter the HULL first")
+  particulars = @entered_particulars()
   trim = F64(waterline.aft - waterline.forward)
 
   // A trimmed ship displaces as much as a level one with the same draft at the center of flotation.

@@ -1,19 +1,79 @@
 // One ship's inclining test, and the order in which its parts may be done.
 import server/store
+import ./deck { Deck, Move }
 import ./hull { Hull }
+import ./logbook { Logbook, Pendulum }
+import ./refusal { Refusal }
 import ./survey { Survey }
-import ./units { Label }
+import ./units { Label, Load, Name, Position }
+
+pub type Stage = preparing | moving
 
 pub type Inclining {
   pub readonly ship: Label,
+  pub readonly stage: Stage = :preparing,
   pub readonly hull: Hull = Hull(),
   pub readonly survey: Survey = Survey(),
+  pub readonly deck: Deck = Deck(),
+  pub readonly logbook: Logbook = Logbook(),
 }
 
 pub Inclining is store.Row
 
 pub fn Inclining.new(ship: Label) -> Inclining { Inclining { ship } }
 
+fn Inclining.check_preparing(self) {
+  if @stage is not :preparing {
+    fail Refusal(:late, "that can't change once the moves have begun")
+  }
+}
+
+fn Inclining.check_moving(self) {
+  if @stage is :preparing { fail Refusal(:early, "BEGIN the moves first") }
+}
+
+// ## Preparing
+
+// The hull and the survey play no part in judging a reading, so they can be corrected after BEGIN.
 pub fn Inclining.hull_to_edit(edit self) -> edit Hull { @hull }
 
 pub fn Inclining.survey_to_edit(edit self) -> edit Survey { @survey }
+
+pub fn Inclining.add_weight(edit self, name: Name, start: Load) {
+  @check_preparing()
+  @deck.add(name, start, @hull.breadth())
+}
+
+pub fn Inclining.drop_weight(edit self, name: Name) {
+  @check_preparing()
+  @deck.drop(name)
+}
+
+// A pendulum's length can be corrected after BEGIN too.
+pub fn Inclining.hang_pendulum(edit self, pendulum: Pendulum) {
+  if not @logbook.has_pendulum(pendulum.name) { @check_preparing() }
+  @logbook.hang(pendulum)
+}
+
+pub fn Inclining.drop_pendulum(edit self, name: Name) {
+  @check_preparing()
+  @logbook.take_down(name)
+}
+
+pub fn Inclining.begin(edit self) {
+  if @stage is not :preparing { fail Refusal(:late, "the moves have already begun") }
+  _ = @hull.flotation()
+  if not @survey.is_complete { fail Refusal(:early, "end the survey with SURVEYED first") }
+  if @deck.weights.is_empty() { fail Refusal(:early, "enter a WEIGHT first") }
+  if @logbook.pendulums.is_empty() { fail Refusal(:early, "enter a PENDULUM first") }
+  @stage = :moving
+}
+
+// ## The moves
+
+pub fn Inclining.next_step(self) -> Int { @deck.moves.size + 1 }
+
+pub fn Inclining.move_weight(edit self, weight: Name, from: Position, to: Position) {
+  @check_moving()
+  @deck.shift(Move { step: @next_step(), weight, from, to }, @hull.breadth())
+}

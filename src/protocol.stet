@@ -2,9 +2,10 @@
 import ./arguments { density, heel, label, length, load, mass, name, position, torque }
 import ./hull { Particulars, Row, Waterline }
 import ./layout { columns }
+import ./logbook { Pendulum }
 import ./refusal { Refusal }
 import ./survey { Item }
-import ./units { Label, Length, Name }
+import ./units { Label, Length, Load, Name, Position }
 
 pub type Request = new(ship: Label) | open(key: Text) | command(Command) | help | quit
 
@@ -17,6 +18,12 @@ pub type Command =
   | item(Item)
   | drop_item(Name)
   | surveyed
+  | weight(name: Name, start: Load)
+  | drop_weight(Name)
+  | pendulum(Pendulum)
+  | drop_pendulum(Name)
+  | begin
+  | move(weight: Name, from: Position, to: Position)
 
 pub table Verb | arguments: Str                            | purpose: Str {
   new          | "<ship>"                                  | "start a test, and get its key"
@@ -28,7 +35,11 @@ pub table Verb | arguments: Str                            | purpose: Str {
   add          | "<item> <tonnes> <LCG> <TCG> <VCG>"       | "survey what's missing"
   tank         | "<item> <tonnes> <LCG> <TCG> <VCG> <FSM>" | "survey a tank's contents"
   surveyed     | ""                                        | "say that the survey is complete"
-  drop         | "ROW <draft> | ITEM <item>"               | "take back an entry"
+  weight       | "<weight> <tonnes> <LCG> <TCG> <VCG>"     | "put a test weight in its starting place"
+  pendulum     | "<pendulum> <length>"                     | "hang one, or correct its length"
+  drop         | "ROW|ITEM|WEIGHT|PENDULUM <which>"        | "take back an entry"
+  begin        | ""                                        | "begin the moves"
+  move         | "<weight> <from-TCG> <to-TCG>"            | "record a move across the deck"
   help         | ""                                        | "list the commands"
   quit         | ""                                        | "hang up"
 }
@@ -84,8 +95,18 @@ fn parse_command(verb: Verb, words: [Str]) -> Command {
     (:tank, [item, tonnes, lcg, tcg, vcg, fsm]) =>
       :item(Item { name: name(item), kind: :tank(torque(fsm)), load: load(tonnes, lcg, tcg, vcg) })
     (:surveyed, []) => :surveyed
-    (:drop, [kind, item]) if kind.equals_no_case_ascii("item") => :drop_item(name(item))
-    (:drop, [kind, draft]) if kind.equals_no_case_ascii("row") => :drop_row(length(draft))
+    (:weight, [weight, tonnes, lcg, tcg, vcg]) => :weight(name(weight), load(tonnes, lcg, tcg, vcg))
+    (:pendulum, [pendulum, long]) =>
+      :pendulum(Pendulum { name: name(pendulum), length: length(long) })
+    (:drop, [kind, which]) => match kind.lower_ascii() {
+      "row" => :drop_row(length(which))
+      "item" => :drop_item(name(which))
+      "weight" => :drop_weight(name(which))
+      "pendulum" => :drop_pendulum(name(which))
+      else => fail Refusal(:usage, "write {verb.usage()}")
+    }
+    (:begin, []) => :begin
+    (:move, [weight, from, to]) => :move(name(weight), position(from), position(to))
     else => fail Refusal(:usage, "write {verb.usage()}")
   }
 }

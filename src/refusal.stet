@@ -10,6 +10,8 @@ pub type Code =
   | exists       // Something already has that name.
   | implausible  // The figures can't all be true of a ship.
   | early        // Something else has to be done first.
+  | late         // It's too late in the test for that.
+  | elsewhere    // The weight doesn't stand where the move says.
   | full         // A quota has been reached.
 
 pub fn Refusal.new(code: Code, message: Str) -> Refusal { Refusal { code, message } }

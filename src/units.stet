@@ -34,6 +34,11 @@ pub fn is_printable(text: Str) -> Bool { not text.char_list().any(c => c.is_unsa
 
 // ## Rounding what has been worked out
 
+// A shifted moment is kept exactly, in kilogram-millimetres.
+pub fn to_tonne_metres(moment: Int) -> TonneMetres {
+  TonneMetres.units(moment).div(1_000, :half_even)
+}
+
 pub fn to_mass(tonnes: F64) -> Mass {
   rounded = Tonnes.from_float(tonnes, :half_even) else fail out_of_range(tonnes, "t")
   Mass.of(rounded) else fail out_of_range(tonnes, "t")
