@@ -1,8 +1,8 @@
 // Reads one word of a request as a name or a measurement.
 import ./refusal { Refusal }
 import ./units {
-  Degrees, Density, Heel, Label, Length, Load, Mass, Name, Metres, Position, TonneMetres, Tonnes,
-  TonnesPerCubicMetre, Torque,
+  Degrees, Density, Heel, Label, Length, Load, Mark, Mass, Millimetres, Name, Metres, Position,
+  TonneMetres, Tonnes, TonnesPerCubicMetre, Torque,
 }
 
 pub fn label(words: [Str]) -> Label {
@@ -43,6 +43,14 @@ pub fn density(word: Str) -> Density {
 
 pub fn heel(word: Str) -> Heel {
   Heel.of(decimal<Degrees>(word)) else fail out_of_range(word, "-10 to 10 degrees")
+}
+
+pub fn mark(word: Str) -> Mark {
+  Mark.of(decimal<Millimetres>(word)) else fail out_of_range(word, "-10000 to 10000 mm")
+}
+
+pub fn step(word: Str) -> Int {
+  word.parse_digits(10) else fail Refusal(:usage, "{word} isn't the number of a step")
 }
 
 fn decimal<D: Decimal>(word: Str) -> D {

@@ -59,5 +59,13 @@ pub fn run(edit inclining: Inclining, command: Command) -> Answer {
       moment = to_tonne_metres(inclining.deck.moment())
       Answer("step {step}: {weight} stands at {to} m; the shifted moment is {moment} t.m")
     }
+    :read(step, marks) => {
+      inclining.read(step, marks)
+      Answer("reading {step} is recorded")
+    }
+    :strike(step, remark) => {
+      inclining.strike(step, remark)
+      Answer("reading {step} is rejected")
+    }
   }
 }

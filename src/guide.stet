@@ -26,5 +26,5 @@ pub fn next_step(inclining: Inclining) -> Text {
   }
 
   if inclining.stage is :preparing { return "BEGIN once every WEIGHT and PENDULUM is in" }
-  Verb.move.usage()
+  "{inclining.logbook.read_usage(inclining.next_step())}, or {Verb.move.usage()}"
 }

@@ -2,10 +2,10 @@
 import server/store
 import ./deck { Deck, Move }
 import ./hull { Hull }
-import ./logbook { Logbook, Pendulum }
+import ./logbook { Logbook, Pendulum, Reading }
 import ./refusal { Refusal }
 import ./survey { Survey }
-import ./units { Label, Load, Name, Position }
+import ./units { Label, Load, Mark, Name, Position }
 
 pub type Stage = preparing | moving
 
@@ -71,9 +71,26 @@ pub fn Inclining.begin(edit self) {
 
 // ## The moves
 
-pub fn Inclining.next_step(self) -> Int { @deck.moves.size + 1 }
+// Moves and readings are numbered together, from 1.
+pub fn Inclining.next_step(self) -> Int { @deck.moves.size + @logbook.readings.size + 1 }
 
 pub fn Inclining.move_weight(edit self, weight: Name, from: Position, to: Position) {
   @check_moving()
+  if @logbook.readings.is_empty() {
+    fail Refusal(:early, "READ the pendulums before the first move")
+  }
+
   @deck.shift(Move { step: @next_step(), weight, from, to }, @hull.breadth())
+}
+
+// The step's number keeps a reading from being entered twice, or after somebody else's move.
+pub fn Inclining.read(edit self, step: Int, marks: List<Mark>) {
+  @check_moving()
+  if step != @next_step() { fail Refusal(:stale, "the next step is {@next_step()}") }
+  @logbook.record(Reading { step, arrangement: @deck.arrangement(), moment: @deck.moment(), marks })
+}
+
+pub fn Inclining.strike(edit self, step: Int, remark: Label) {
+  @check_moving()
+  @logbook.reject(step, :struck(remark))
 }

@@ -1,17 +1,42 @@
-// The pendulums.
+// The pendulums and their readings. A reading may be rejected, but it's never removed.
 import server/store
+import ./deck { Arrangement }
 import ./refusal { Refusal }
-import ./units { Length, Name }
+import ./units { Label, Length, Mark, Name }
 
 const max_pendulums = 8
+pub const max_readings = 200
 
 pub data Pendulum { name: Name, length: Length }
 
-pub type Logbook { pub readonly pendulums: List<Pendulum> = [] }
+pub type Reason = struck(remark: Label)
+
+pub fn Reason.text(self) -> Text {
+  match self {
+    :struck(remark) => "struck by the architect: {remark}"
+  }
+}
+
+pub data Reading {
+  step: Int,
+  arrangement: Arrangement,
+  moment: Int,        // shifted to starboard, in kilogram-millimetres
+  marks: List<Mark>,  // one for each pendulum
+  rejection: Reason? = none,
+}
+
+pub fn Reading.counts(self) -> Bool { @rejection is none }
+
+pub type Logbook {
+  pub readonly pendulums: List<Pendulum> = [],
+  pub readonly readings: List<Reading> = [],
+}
 
 pub Logbook is store.Row
 
 pub fn Logbook.new() -> Logbook { Logbook {} }
+
+// ## Pendulums
 
 pub fn Logbook.has_pendulum(self, name: Name) -> Bool {
   @pendulums.any(pendulum => pendulum.name == name)
@@ -35,4 +60,47 @@ pub fn Logbook.take_down(edit self, name: Name) {
   index = @pendulums.find_where(pendulum => pendulum.name == name)
     else fail Refusal(:missing, "there's no pendulum called {name}")
   _ = @pendulums.remove(index)
+}
+
+// ## Readings
+
+pub fn Logbook.record(edit self, reading: Reading) {
+  if reading.marks.size != @pendulums.size {
+    fail Refusal(:usage, "write {@read_usage(reading.step)}")
+  }
+
+  if @readings.size >= max_readings {
+    fail Refusal(:full, "a test may have {max_readings} readings")
+  }
+
+  @readings.push(reading)
+}
+
+pub fn Logbook.read_usage(self, step: Int) -> Text {
+  "READ {step} " + @pendulums.map(pendulum => "<{pendulum.name}>").join(" ")
+}
+
+pub fn Logbook.reject(edit self, step: Int, reason: Reason) {
+  index = @readings.find_where(reading => reading.step == step)
+    else fail Refusal(:missing, "step {step} isn't a reading")
+  if not @readings[index].counts() {
+    fail Refusal(:late, "reading {step} has already been rejected")
+  }
+
+  @readings[index].rejection = reason
+}
+
+pub fn Logbook.counted(self) -> List<Reading> { @readings.filter(reading => reading.counts()) }
+
+// Returns the rejected readings that no later one, with the weights in the same places, makes good.
+pub fn Logbook.awaiting_repeat(self) -> List<Reading> {
+  @readings.filter(reading => not reading.counts() and not @is_repeated(reading))
+}
+
+fn Logbook.is_repeated(self, rejected: Reading) -> Bool {
+  @readings.any(
+    other => other.counts()
+      and other.step > rejected.step
+      and other.arrangement == rejected.arrangement
+  )
 }

@@ -1,5 +1,7 @@
 // These tests run the real main on a simulated network, disk and clock.
+import tasks
 import server/scenarios { checkpoint, power_loss, send_sigterm, set_disk_fault, start, write_bytes }
+import ./barge { prepared_lines }
 
 with scenarios
 
@@ -96,5 +98,57 @@ test "after a wrong key, commands don't go to the ship that was open before" {
     expect send("ann", "HULL 60 12 1.025").starts_with("OK")
     expect send("ann", "OPEN 0123").starts_with("ERR missing")
     expect send("ann", "HULL 90 15 1.025") == "ERR early start a NEW test or OPEN one first"
+  })
+}
+
+// Takes a new test as far as its first reading, and returns its key.
+fn begin_test(connection: Str) -> Text {
+  key = start_test(connection, "Barge")
+  for line in prepared_lines + ["BEGIN", "READ 1 500 300"] {
+    expect send(connection, line).starts_with("OK")
+  }
+
+  key
+}
+
+fn join_test(connection: Str, key: Str) {
+  connect(connection)
+  expect send(connection, "OPEN {key}").starts_with("OK")
+}
+
+test "when two people move the same weight at once, only one of them does" {
+  with_server(() => {
+    join_test("bo", begin_test("ann"))
+    moves = [("ann", "MOVE a -5 5"), ("bo", "MOVE a -5 0")]
+    replies = simulate(only: [], () => tasks.map(moves, ((who, line)) => send(who, line))).sorted()
+    expect replies[0].starts_with("ERR elsewhere") and replies[1].starts_with("OK step 2")
+  })
+}
+
+test "a reading that races a move is never put down to the new arrangement" {
+  with_server(() => {
+    join_test("bo", begin_test("ann"))
+    replies = simulate(
+      only: [],
+      () => tasks.all(() => send("ann", "READ 2 500 300"), () => send("bo", "MOVE a -5 5")),
+    )
+    was_read_first = replies.0.starts_with("OK reading 2") and replies.1.starts_with("OK step 3")
+    was_moved_first = replies.0.starts_with("ERR stale") and replies.1.starts_with("OK step 2")
+    expect was_read_first or was_moved_first
+  })
+}
+
+// This runs many times, each with a different fault inside `simulate`: a crash, a power loss, a
+// full disk or a failed sync, at each write and sync in turn.
+test "whatever fails, a confirmed move is kept, and sending a move again never makes it twice" {
+  with_server(() => {
+    key = begin_test("ann")
+    reply = simulate(() => send("ann", "MOVE a -5 5"))
+
+    join_test("bo", key)
+    again = send("bo", "MOVE a -5 5")
+    expect again.starts_with("ERR elsewhere")
+      or (again.starts_with("OK") and not reply.starts_with("OK"))
+    expect send("bo", "MOVE a 5 -5").starts_with("OK step 3")
   })
 }

@@ -1,11 +1,11 @@
 // Parses a line into a request, and lays out a reply.
-import ./arguments { density, heel, label, length, load, mass, name, position, torque }
+import ./arguments { density, heel, label, length, load, mark, mass, name, position, step, torque }
 import ./hull { Particulars, Row, Waterline }
 import ./layout { columns }
 import ./logbook { Pendulum }
 import ./refusal { Refusal }
 import ./survey { Item }
-import ./units { Label, Length, Load, Name, Position }
+import ./units { Label, Length, Load, Mark, Name, Position }
 
 pub type Request = new(ship: Label) | open(key: Text) | command(Command) | help | quit
 
@@ -24,6 +24,8 @@ pub type Command =
   | drop_pendulum(Name)
   | begin
   | move(weight: Name, from: Position, to: Position)
+  | read(step: Int, marks: List<Mark>)
+  | strike(step: Int, remark: Label)
 
 pub table Verb | arguments: Str                            | purpose: Str {
   new          | "<ship>"                                  | "start a test, and get its key"
@@ -40,6 +42,8 @@ pub table Verb | arguments: Str                            | purpose: Str {
   drop         | "ROW|ITEM|WEIGHT|PENDULUM <which>"        | "take back an entry"
   begin        | ""                                        | "begin the moves"
   move         | "<weight> <from-TCG> <to-TCG>"            | "record a move across the deck"
+  read         | "<step> <mm>..."                          | "give each pendulum's mark on its batten"
+  strike       | "<step> <remark>"                         | "reject a reading yourself"
   help         | ""                                        | "list the commands"
   quit         | ""                                        | "hang up"
 }
@@ -107,6 +111,8 @@ fn parse_command(verb: Verb, words: [Str]) -> Command {
     }
     (:begin, []) => :begin
     (:move, [weight, from, to]) => :move(name(weight), position(from), position(to))
+    (:read, [number, _, ..]) => :read(step(number), words[1..].map(word => mark(word)))
+    (:strike, [number, _, ..]) => :strike(step(number), label(words[1..]))
     else => fail Refusal(:usage, "write {verb.usage()}")
   }
 }

@@ -4,6 +4,7 @@ import ./refusal { Refusal }
 
 pub type Tonnes = Decimal(3)
 pub type Metres = Decimal(3)
+pub type Millimetres = Decimal(1)
 pub type TonneMetres = Decimal(3)
 pub type TonnesPerCubicMetre = Decimal(4)
 pub type Degrees = Decimal(2)
@@ -13,6 +14,9 @@ pub type Length = Metres where 0 < it <= 1_000
 pub type Torque = TonneMetres where 0 <= it <= 1_000_000
 pub type Density = TonnesPerCubicMetre where 0.9 <= it <= 1.3
 pub type Heel = Degrees where -10 <= it <= 10  // Positive to starboard.
+
+// Where a pendulum hangs on its batten, whose scale starts anywhere and rises to starboard.
+pub type Mark = Millimetres where -10_000 <= it <= 10_000
 
 // Forward of the aft perpendicular, to starboard of the centerline, or above the keel.
 pub type Position = Metres where -1_000 <= it <= 1_000
