@@ -1,7 +1,7 @@
 # Notes
 
 ## Open questions about the spec
-- **How far off is a suspect reading?** SPEC.md doesn't say. Here it's more than 3 mm from the fitted line on any pendulum's batten, and the architect can set another tolerance before the moves begin.
+- **How far off is a suspect reading?** SPEC.md doesn't say. Here it's more than 2 mm from the fitted line on any pendulum's batten, and the architect can set another tolerance before the moves begin.
 - **How much tilt counts as "tilted"?** Here every pendulum has to swing ten times the tolerance, toward the side that the weight went to, in a reading that wasn't rejected.
 - **Is the "starting arrangement" a place for each weight, or just no net shift?** Here each weight has to be back in its own place, and the pendulums have to be read there.
 - **Who may use a test?** SPEC.md has no accounts. Here each test has a secret key, and whoever has the key may do anything with that test.

@@ -2,7 +2,7 @@
 import ./refusal { Refusal }
 import ./units {
   Degrees, Density, Heel, Label, Length, Load, Mark, Mass, Millimetres, Name, Metres, Position,
-  TonneMetres, Tonnes, TonnesPerCubicMetre, Torque,
+  Tolerance, TonneMetres, Tonnes, TonnesPerCubicMetre, Torque,
 }
 
 pub fn label(words: [Str]) -> Label {
@@ -47,6 +47,10 @@ pub fn heel(word: Str) -> Heel {
 
 pub fn mark(word: Str) -> Mark {
   Mark.of(decimal<Millimetres>(word)) else fail out_of_range(word, "-10000 to 10000 mm")
+}
+
+pub fn tolerance(word: Str) -> Tolerance {
+  Tolerance.of(decimal<Millimetres>(word)) else fail out_of_range(word, "0.1 to 100 mm")
 }
 
 pub fn step(word: Str) -> Int {

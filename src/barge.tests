@@ -48,3 +48,30 @@ pub fn after(lines: [Text]) -> Inclining {
   send_all(edit inclining, lines)
   inclining
 }
+
+// The usual eight moves, which take two weights to starboard and back, and two to port and back.
+pub const usual_moves: List<Text> = [
+  "MOVE a -5 5", "MOVE b -5 5", "MOVE a 5 -5", "MOVE b 5 -5",
+  "MOVE c 5 -5", "MOVE d 5 -5", "MOVE c -5 5", "MOVE d -5 5",
+]
+
+// Reads the pendulums of a barge whose GM is 2.5 m. Something else has pushed the fore one `push`
+// millimetres to starboard, and the aft one in proportion.
+pub fn read(edit inclining: Inclining, push: Int = 0) -> Text {
+  swing = inclining.deck.moment() / 738_000 + push
+  send(
+    edit inclining,
+    "READ {inclining.next_step()} {500 + swing} {(300.0 + 0.8 * F64(swing)).to_fixed(1)}",
+  )
+}
+
+// Makes as many of the usual moves as there are readings after the first, with a push for each.
+pub fn inclined(pushes: [Int]) -> Inclining {
+  var inclining = after(prepared_lines + ["BEGIN"])
+  for i, push in pushes {
+    if i > 0 { send_all(edit inclining, [usual_moves[i - 1]]) }
+    expect read(edit inclining, push).starts_with("OK")
+  }
+
+  inclining
+}

@@ -1,5 +1,7 @@
 // Carries out a command on a draft of one test. The draft is discarded if the command is refused.
+import ./fit
 import ./inclining { Inclining }
+import ./logbook { Logbook }
 import ./protocol { Answer, Command }
 import ./units { to_tonne_metres }
 
@@ -49,6 +51,10 @@ pub fn run(edit inclining: Inclining, command: Command) -> Answer {
       inclining.drop_pendulum(name)
       Answer("dropped the pendulum {name}")
     }
+    :tolerance(tolerance) => {
+      inclining.set_tolerance(tolerance)
+      Answer("a mark may be {tolerance} mm off the line")
+    }
     :begin => {
       inclining.begin()
       Answer("the moves have begun")
@@ -60,12 +66,31 @@ pub fn run(edit inclining: Inclining, command: Command) -> Answer {
       Answer("step {step}: {weight} stands at {to} m; the shifted moment is {moment} t.m")
     }
     :read(step, marks) => {
+      before = inclining.logbook
       inclining.read(step, marks)
-      Answer("reading {step} is recorded")
+      Answer { summary: "reading {step} is recorded", details: findings(before, inclining.logbook) }
     }
     :strike(step, remark) => {
+      before = inclining.logbook
       inclining.strike(step, remark)
-      Answer("reading {step} is rejected")
+      Answer { summary: "reading {step} is struck", details: findings(before, inclining.logbook) }
     }
   }
+}
+
+// Tells of each reading that has just been rejected, and of any doubt about the rest.
+fn findings(before: Logbook, after: Logbook) -> List<Text> {
+  var lines = List<Text>()
+  for i, reading in after.readings {
+    was_rejected = before.readings.get(i) is some(earlier) and not earlier.counts()
+    if reading.rejection is some(reason) and not was_rejected {
+      lines.push("reading {reading.step} is rejected; {reason.text()}")
+    }
+  }
+
+  if not fit.is_straight(after.counted(), after.tolerance) {
+    lines.push("the readings aren't on one line, and it's too soon to tell which is wrong")
+  }
+
+  lines
 }

@@ -2,10 +2,11 @@
 import server/store
 import ./deck { Deck, Move }
 import ./hull { Hull }
-import ./logbook { Logbook, Pendulum, Reading }
+import ./logbook { Logbook, Pendulum, Reading, Reason }
 import ./refusal { Refusal }
+import ./screening
 import ./survey { Survey }
-import ./units { Label, Load, Mark, Name, Position }
+import ./units { Label, Load, Mark, Name, Position, Tolerance }
 
 pub type Stage = preparing | moving
 
@@ -60,6 +61,11 @@ pub fn Inclining.drop_pendulum(edit self, name: Name) {
   @logbook.take_down(name)
 }
 
+pub fn Inclining.set_tolerance(edit self, tolerance: Tolerance) {
+  @check_preparing()
+  @logbook.set_tolerance(tolerance)
+}
+
 pub fn Inclining.begin(edit self) {
   if @stage is not :preparing { fail Refusal(:late, "the moves have already begun") }
   _ = @hull.flotation()
@@ -88,9 +94,20 @@ pub fn Inclining.read(edit self, step: Int, marks: List<Mark>) {
   @check_moving()
   if step != @next_step() { fail Refusal(:stale, "the next step is {@next_step()}") }
   @logbook.record(Reading { step, arrangement: @deck.arrangement(), moment: @deck.moment(), marks })
+  reject_suspects(edit @logbook)
 }
 
 pub fn Inclining.strike(edit self, step: Int, remark: Label) {
   @check_moving()
-  @logbook.reject(step, :struck(remark))
+  @logbook.reject(step, Reason { cause: :struck, detail: remark })
+  reject_suspects(edit @logbook)
+}
+
+// Rejecting a reading moves the line, which may show up another.
+fn reject_suspects(edit logbook: Logbook) {
+  loop {
+    suspects = screening.suspects(logbook)
+    if suspects.is_empty() { return }
+    for suspect in suspects { logbook.reject(suspect.step, suspect.reason) }
+  }
 }

@@ -17,6 +17,7 @@ test "once the moves have begun, the weights and the set of pendulums are fixed"
   var inclining = after(prepared_lines + ["BEGIN"])
   for line in [
     "BEGIN", "WEIGHT e 1 30 0 4", "DROP WEIGHT a", "PENDULUM mid 3", "DROP PENDULUM aft",
+    "TOLERANCE 9",
   ] {
     expect send(edit inclining, line).starts_with("ERR late")
   }

@@ -2,20 +2,25 @@
 import server/store
 import ./deck { Arrangement }
 import ./refusal { Refusal }
-import ./units { Label, Length, Mark, Name }
+import ./units { Length, Mark, Name, Tolerance }
 
 const max_pendulums = 8
 pub const max_readings = 200
 
 pub data Pendulum { name: Name, length: Length }
 
-pub type Reason = struck(remark: Label)
+pub fn Pendulum.millimetres(self) -> F64 { F64(@length.units) }
 
-pub fn Reason.text(self) -> Text {
-  match self {
-    :struck(remark) => "struck by the architect: {remark}"
-  }
+pub table Cause | words: Str {
+  wind          | "wind suspected"
+  mooring       | "taut mooring suspected"
+  pendulum      | "the pendulums disagree"
+  struck        | "struck by the architect"
 }
+
+pub data Reason { cause: Cause, detail: Text }
+
+pub fn Reason.text(self) -> Text { "{@cause.words}: {@detail}" }
 
 pub data Reading {
   step: Int,
@@ -29,6 +34,7 @@ pub fn Reading.counts(self) -> Bool { @rejection is none }
 
 pub type Logbook {
   pub readonly pendulums: List<Pendulum> = [],
+  pub readonly tolerance: Tolerance = 2,
   pub readonly readings: List<Reading> = [],
 }
 
@@ -61,6 +67,8 @@ pub fn Logbook.take_down(edit self, name: Name) {
     else fail Refusal(:missing, "there's no pendulum called {name}")
   _ = @pendulums.remove(index)
 }
+
+pub fn Logbook.set_tolerance(edit self, tolerance: Tolerance) { @tolerance = tolerance }
 
 // ## Readings
 

@@ -11,12 +11,13 @@ test "a reading has the next step's number, and a mark for each pendulum" {
 
 test "a struck reading keeps its first reason" {
   var inclining = after(prepared_lines + ["BEGIN", "READ 1 500 300", "MOVE a -5 5"])
-  expect send(edit inclining, "STRIKE 1 a tug went by") == "OK reading 1 is rejected"
+  expect send(edit inclining, "STRIKE 1 a tug went by")
+    == "OK reading 1 is struck\n  reading 1 is rejected; struck by the architect: a tug went by"
   expect send(edit inclining, "STRIKE 1 no reason")
     == "ERR late reading 1 has already been rejected"
   expect send(edit inclining, "STRIKE 2 no reason") == "ERR missing step 2 isn't a reading"
   expect inclining.logbook.readings.map(reading => reading.rejection)
-    == [some(:struck("a tug went by"))]
+    == [some(Reason { cause: :struck, detail: "a tug went by" })]
 }
 
 test "only a later reading with every weight in the same place is a repeat" {

@@ -1,11 +1,13 @@
 // Parses a line into a request, and lays out a reply.
-import ./arguments { density, heel, label, length, load, mark, mass, name, position, step, torque }
+import ./arguments {
+  density, heel, label, length, load, mark, mass, name, position, step, tolerance, torque,
+}
 import ./hull { Particulars, Row, Waterline }
 import ./layout { columns }
 import ./logbook { Pendulum }
 import ./refusal { Refusal }
 import ./survey { Item }
-import ./units { Label, Length, Load, Mark, Name, Position }
+import ./units { Label, Length, Load, Mark, Name, Position, Tolerance }
 
 pub type Request = new(ship: Label) | open(key: Text) | command(Command) | help | quit
 
@@ -22,6 +24,7 @@ pub type Command =
   | drop_weight(Name)
   | pendulum(Pendulum)
   | drop_pendulum(Name)
+  | tolerance(Tolerance)
   | begin
   | move(weight: Name, from: Position, to: Position)
   | read(step: Int, marks: List<Mark>)
@@ -39,6 +42,7 @@ pub table Verb | arguments: Str                            | purpose: Str {
   surveyed     | ""                                        | "say that the survey is complete"
   weight       | "<weight> <tonnes> <LCG> <TCG> <VCG>"     | "put a test weight in its starting place"
   pendulum     | "<pendulum> <length>"                     | "hang one, or correct its length"
+  tolerance    | "<mm>"                                    | "set how far off the line a mark may be"
   drop         | "ROW|ITEM|WEIGHT|PENDULUM <which>"        | "take back an entry"
   begin        | ""                                        | "begin the moves"
   move         | "<weight> <from-TCG> <to-TCG>"            | "record a move across the deck"
@@ -109,6 +113,7 @@ fn parse_command(verb: Verb, words: [Str]) -> Command {
       "pendulum" => :drop_pendulum(name(which))
       else => fail Refusal(:usage, "write {verb.usage()}")
     }
+    (:tolerance, [millimetres]) => :tolerance(tolerance(millimetres))
     (:begin, []) => :begin
     (:move, [weight, from, to]) => :move(name(weight), position(from), position(to))
     (:read, [number, _, ..]) => :read(step(number), words[1..].map(word => mark(word)))

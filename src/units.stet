@@ -18,6 +18,9 @@ pub type Heel = Degrees where -10 <= it <= 10  // Positive to starboard.
 // Where a pendulum hangs on its batten, whose scale starts anywhere and rises to starboard.
 pub type Mark = Millimetres where -10_000 <= it <= 10_000
 
+// How far a mark may be from the fitted line.
+pub type Tolerance = Millimetres where 0 < it <= 100
+
 // Forward of the aft perpendicular, to starboard of the centerline, or above the keel.
 pub type Position = Metres where -1_000 <= it <= 1_000
 

@@ -1,0 +1,93 @@
+// Picks out the readings that don't belong on the line, and says what probably spoiled each one.
+//
+// Every counted reading is judged afresh each time, so that a bad one early on, when there was
+// nothing to compare it with, is found later and doesn't condemn the good ones that follow it.
+import ./fit { Fit }
+import ./logbook { Cause, Logbook, Reading, Reason }
+import ./units { Tolerance }
+
+pub data Suspect { step: Int, reason: Reason }
+
+// Returns nothing if the readings lie on a line, or if it's too soon to tell which of them don't.
+pub fn suspects(logbook: Logbook) -> List<Suspect> {
+  readings = logbook.counted()
+  if fit.is_straight(readings, logbook.tolerance) { return [] }
+  majority = majority_on_one_line(readings, logbook.tolerance) else return []
+  line = Fit(majority)
+  readings
+    .filter(reading => not line.passes_by(reading, logbook.tolerance))
+    .map(reading => Suspect {
+      step: reading.step,
+      reason: diagnose(reading, line, majority, logbook),
+    })
+}
+
+// Tries the line through each pair of readings, and returns the most readings that any passes by.
+// A least-squares line through all of them would lean toward a bad one, and might blame another.
+fn majority_on_one_line(readings: [Reading], tolerance: Tolerance) -> List<Reading>? {
+  var best: (Support, Fit)? = none
+  for i, first in readings {
+    for second in readings[i + 1..] {
+      if first.moment == second.moment { continue }
+      line = Fit.through(first, second)
+      support = support_for(line, (first.moment, second.moment), readings, tolerance) else continue
+      if best is some((best_support, _)) and not support.beats(best_support) { continue }
+      best = (support, line)
+    }
+  }
+
+  (_, line) = try best
+  readings.filter(reading => line.passes_by(reading, tolerance))
+}
+
+data Support { readings: Int, scatter: F64 }
+
+fn Support.beats(self, other: Support) -> Bool {
+  @readings > other.readings or (@readings == other.readings and @scatter < other.scatter)
+}
+
+// A line needs more than half of the readings. It also needs one at a third moment, since any two
+// points lie on a line, however often they're read.
+fn support_for(
+  line: Fit,
+  through: (Int, Int),
+  readings: [Reading],
+  tolerance: Tolerance,
+) -> Support? {
+  var support = Support { readings: 0, scatter: 0.0 }, has_third_moment = false
+  for reading in readings {
+    deviation = line.largest_deviation(reading)
+    if deviation > F64(tolerance) { continue }
+    support.readings += 1
+    support.scatter += deviation.powi(2)
+    if reading.moment != through.0 and reading.moment != through.1 { has_third_moment = true }
+  }
+
+  if has_third_moment and 2 * support.readings > readings.size { support } else { none }
+}
+
+fn diagnose(reading: Reading, line: Fit, majority: [Reading], logbook: Logbook) -> Reason {
+  pendulums = logbook.pendulums
+  deviations = List.filled_by(pendulums.size, pendulum => line.deviation(reading, pendulum))
+  furthest =
+    deviations.find_max_by(deviation => deviation.abs()) else panic("a test has a pendulum")
+  deviation = deviations[furthest]
+
+  // A mooring comes taut at the far end of a tilt, and only ever holds her back.
+  side = reading.moment.sign()
+  falls_short = F64(side) * deviation < 0.0
+  is_outermost = majority.all(other => side * other.moment <= side * reading.moment)
+  cause: Cause = if not fit.swing_together(deviations, pendulums, logbook.tolerance) {
+    :pendulum
+  } else if falls_short and is_outermost {
+    :mooring
+  } else {
+    :wind
+  }
+
+  direction = if deviation > 0.0 { "starboard" } else { "port" }
+  Reason {
+    cause,
+    detail: "{pendulums[furthest].name} hung {deviation.abs().to_fixed(1)} mm to {direction} of the line",
+  }
+}
