@@ -65,6 +65,12 @@ pub fn read(edit inclining: Inclining, push: Int = 0) -> Text {
   )
 }
 
+pub const calm: List<Int> = [0, 0, 0, 0, 0, 0, 0, 0, 0]
+
+// Less the weights and the staging, her moments are 43135.2 and 6450.84 t.m.
+pub const calm_result =
+  "OK the empty ship weighs 1440.000 t; LCG 29.955 m, TCG 0.000 m, VCG 4.480 m"
+
 // Makes as many of the usual moves as there are readings after the first, with a push for each.
 pub fn inclined(pushes: [Int]) -> Inclining {
   var inclining = after(prepared_lines + ["BEGIN"])

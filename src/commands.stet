@@ -75,6 +75,7 @@ pub fn run(edit inclining: Inclining, command: Command) -> Answer {
       inclining.strike(step, remark)
       Answer { summary: "reading {step} is struck", details: findings(before, inclining.logbook) }
     }
+    :finish => Answer(inclining.finish().summary())
   }
 }
 

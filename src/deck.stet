@@ -63,7 +63,9 @@ fn check_on_deck(position: Position, breadth: Length) {
 
 pub fn Deck.arrangement(self) -> Arrangement { @weights.map(weight => weight.at) }
 
-pub fn Deck.starting_arrangement(self) -> Arrangement { @weights.map(weight => weight.start.tcg) }
+pub fn Weight.is_home(self) -> Bool { @at == @start.tcg }
+
+pub fn Deck.is_as_started(self) -> Bool { @weights.all(weight => weight.is_home()) }
 
 // Returns the moment that has been shifted to starboard since the start, in kilogram-millimetres.
 pub fn Deck.moment(self) -> Int {

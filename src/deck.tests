@@ -24,5 +24,5 @@ test "weights are told apart by name, and start on the deck" {
   expect send(edit inclining, "WEIGHT A 1 30 0 4").starts_with("ERR exists")
   expect send(edit inclining, "WEIGHT e 1 30 7 4").starts_with("ERR implausible")
   expect send(edit inclining, "DROP WEIGHT b") == "OK dropped the weight b"
-  expect inclining.deck.starting_arrangement() == [-5, 5, 5]
+  expect inclining.deck.arrangement() == [-5, 5, 5]
 }

@@ -65,6 +65,9 @@ pub fn Fit.passes_by(self, reading: Reading, tolerance: Tolerance) -> Bool {
   @largest_deviation(reading) <= F64(tolerance)
 }
 
+// Returns how many millimetres each pendulum swings when this moment is shifted.
+pub fn Fit.swings(self, moment: Int) -> List<F64> { @lines.map(line => line.slope * F64(moment)) }
+
 pub fn is_straight(readings: [Reading], tolerance: Tolerance) -> Bool {
   if readings.is_empty() { return true }
   fit = Fit(readings)

@@ -24,7 +24,7 @@ pub data Row {
 // What's measured with the test weights aboard, in their starting places.
 pub data Waterline { aft: Length, forward: Length, density: Density, list: Heel }
 
-pub data Flotation { draft: Length, displacement: Mass, km: Length, lcg: Position }
+pub data Flotation { draft: Length, displacement: Mass, km: Length, lcg: Position, list: Heel }
 
 pub type Hull {
   pub readonly particulars: Particulars? = none,
@@ -96,6 +96,7 @@ fn Hull.flotation_at(self, waterline: Waterline) -> Flotation {
     displacement: to_mass(tabled * F64(waterline.density) / F64(particulars.density)),
     km: to_length(@look_up(draft, row => F64(row.km))),
     lcg: to_position(@look_up(draft, row => F64(row.lcb)) - trimming_moment / tabled),
+    list: waterline.list,
   }
 }
 

@@ -30,7 +30,7 @@ test "a trimmed ship is read at her center of flotation" {
     "ROW 3 3000 11 50 40 100",
     "AFLOAT 4.5 3.5 1 0",
   ])
-  expect found == Flotation { draft: 4.1, displacement: 4100, km: 9.9, lcg: 47.561 }
+  expect found == Flotation { draft: 4.1, displacement: 4100, km: 9.9, lcg: 47.561, list: 0 }
 }
 
 test "a slip in the table or the drafts is refused" {

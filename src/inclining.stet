@@ -3,12 +3,14 @@ import server/store
 import ./deck { Deck, Move }
 import ./hull { Hull }
 import ./logbook { Logbook, Pendulum, Reading, Reason }
+import ./outcome { Outcome }
+import ./readiness
 import ./refusal { Refusal }
 import ./screening
 import ./survey { Survey }
 import ./units { Label, Load, Mark, Name, Position, Tolerance }
 
-pub type Stage = preparing | moving
+pub type Stage = preparing | moving | finished(Outcome)
 
 pub type Inclining {
   pub readonly ship: Label,
@@ -23,6 +25,12 @@ pub Inclining is store.Row
 
 pub fn Inclining.new(ship: Label) -> Inclining { Inclining { ship } }
 
+fn Inclining.check_unfinished(self) {
+  if @stage is :finished(_) {
+    fail Refusal(:late, "the result has been issued, so nothing can change")
+  }
+}
+
 fn Inclining.check_preparing(self) {
   if @stage is not :preparing {
     fail Refusal(:late, "that can't change once the moves have begun")
@@ -30,15 +38,22 @@ fn Inclining.check_preparing(self) {
 }
 
 fn Inclining.check_moving(self) {
+  @check_unfinished()
   if @stage is :preparing { fail Refusal(:early, "BEGIN the moves first") }
 }
 
 // ## Preparing
 
 // The hull and the survey play no part in judging a reading, so they can be corrected after BEGIN.
-pub fn Inclining.hull_to_edit(edit self) -> edit Hull { @hull }
+pub fn Inclining.hull_to_edit(edit self) -> edit Hull fails Refusal {
+  @check_unfinished()
+  @hull
+}
 
-pub fn Inclining.survey_to_edit(edit self) -> edit Survey { @survey }
+pub fn Inclining.survey_to_edit(edit self) -> edit Survey fails Refusal {
+  @check_unfinished()
+  @survey
+}
 
 pub fn Inclining.add_weight(edit self, name: Name, start: Load) {
   @check_preparing()
@@ -52,6 +67,7 @@ pub fn Inclining.drop_weight(edit self, name: Name) {
 
 // A pendulum's length can be corrected after BEGIN too.
 pub fn Inclining.hang_pendulum(edit self, pendulum: Pendulum) {
+  @check_unfinished()
   if not @logbook.has_pendulum(pendulum.name) { @check_preparing() }
   @logbook.hang(pendulum)
 }
@@ -110,4 +126,15 @@ fn reject_suspects(edit logbook: Logbook) {
     if suspects.is_empty() { return }
     for suspect in suspects { logbook.reject(suspect.step, suspect.reason) }
   }
+}
+
+// ## The result
+
+pub fn Inclining.finish(edit self) -> Outcome {
+  @check_moving()
+  if readiness.obstacle(@deck, @logbook) is some(obstacle) { fail Refusal(:early, obstacle.text()) }
+  test_weights = @deck.weights.map(weight => weight.start)
+  issued = outcome.work_out(@hull, @survey, test_weights, @logbook.pendulums, @logbook.counted())
+  @stage = :finished(issued)
+  issued
 }

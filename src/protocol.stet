@@ -29,6 +29,7 @@ pub type Command =
   | move(weight: Name, from: Position, to: Position)
   | read(step: Int, marks: List<Mark>)
   | strike(step: Int, remark: Label)
+  | finish
 
 pub table Verb | arguments: Str                            | purpose: Str {
   new          | "<ship>"                                  | "start a test, and get its key"
@@ -48,6 +49,7 @@ pub table Verb | arguments: Str                            | purpose: Str {
   move         | "<weight> <from-TCG> <to-TCG>"            | "record a move across the deck"
   read         | "<step> <mm>..."                          | "give each pendulum's mark on its batten"
   strike       | "<step> <remark>"                         | "reject a reading yourself"
+  finish       | ""                                        | "get the result, which is final"
   help         | ""                                        | "list the commands"
   quit         | ""                                        | "hang up"
 }
@@ -118,6 +120,7 @@ fn parse_command(verb: Verb, words: [Str]) -> Command {
     (:move, [weight, from, to]) => :move(name(weight), position(from), position(to))
     (:read, [number, _, ..]) => :read(step(number), words[1..].map(word => mark(word)))
     (:strike, [number, _, ..]) => :strike(step(number), label(words[1..]))
+    (:finish, []) => :finish
     else => fail Refusal(:usage, "write {verb.usage()}")
   }
 }

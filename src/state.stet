@@ -21,6 +21,9 @@ pub State is saved_state.Stored {
   fn rules(before: State, after: State, edit tx: saved_state.Tx) {
     are_kept = after.tests.all_changes(before.tests, (_, _, now) => now is not none)
     tx.guard_rule("a test is never removed", are_kept)
+
+    are_final = after.tests.all_old_rows(before.tests, earlier => earlier.stage is not :finished(_))
+    tx.guard_rule("a finished test never changes", are_final)
   }
 }
 

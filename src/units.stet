@@ -42,6 +42,8 @@ pub fn is_printable(text: Str) -> Bool { not text.char_list().any(c => c.is_unsa
 // ## Rounding what has been worked out
 
 // A shifted moment is kept exactly, in kilogram-millimetres.
+pub const tonne_metre = 1_000_000
+
 pub fn to_tonne_metres(moment: Int) -> TonneMetres {
   TonneMetres.units(moment).div(1_000, :half_even)
 }

@@ -1,0 +1,63 @@
+// Decides whether the moves and the readings are enough for a result.
+import ./deck { Deck }
+import ./fit { Fit }
+import ./logbook { Logbook, Reading }
+import ./units { Millimetres }
+
+pub table Side | sign: Int {
+  starboard    | 1
+  port         | -1
+}
+
+pub type Obstacle =
+  | not_tilted(Side, least_swing: Millimetres)
+  | not_returned
+  | not_read
+  | not_repeated(step: Int)
+  | not_straight
+  | pendulums_disagree
+
+pub fn Obstacle.text(self) -> Text {
+  match self {
+    :not_tilted(side, swing) =>
+      "no counted reading has every pendulum {swing} mm or more to {side.name} of upright"
+    :not_returned => "the weights aren't all back where they started"
+    :not_read => "the pendulums haven't been read since the weights came back"
+    :not_repeated(step) => "reading {step} was rejected, and hasn't been repeated"
+    :not_straight => "the readings aren't on one line"
+    :pendulums_disagree => "the pendulums show different tilts, so check their lengths"
+  }
+}
+
+pub fn obstacle(deck: Deck, logbook: Logbook) -> Obstacle? {
+  if not deck.is_as_started() { return :not_returned }
+  if logbook.awaiting_repeat().first() is some(rejected) { return :not_repeated(rejected.step) }
+  upright = logbook.readings.last() else return :not_read
+  if not upright.counts() or upright.arrangement != deck.arrangement() { return :not_read }
+  if deck.moves.last() is some(move) and move.step > upright.step { return :not_read }
+
+  // A swing that's not much more than the error of a reading doesn't show that she tilted.
+  least_swing = Millimetres(logbook.tolerance) * 10
+  for side in Side.all {
+    if not logbook.readings.any(reading => is_tilted(reading, upright, side, least_swing)) {
+      return :not_tilted(side, least_swing)
+    }
+  }
+
+  counted = logbook.counted()
+  if not fit.is_straight(counted, logbook.tolerance) { return :not_straight }
+  if not pendulums_agree(counted, logbook) { return :pendulums_disagree }
+  none
+}
+
+fn is_tilted(reading: Reading, upright: Reading, side: Side, least_swing: Millimetres) -> Bool {
+  reading.counts() and side.sign * reading.moment > 0 and every i in 0..reading.marks.size {
+    (reading.marks[i] - upright.marks[i]) * side.sign >= least_swing
+  }
+}
+
+// Each pendulum has its own line, so one whose length is wrong still looks straight.
+fn pendulums_agree(counted: [Reading], logbook: Logbook) -> Bool {
+  largest = counted.map(reading => reading.moment.abs()).max() else panic("she has been tilted")
+  fit.swing_together(Fit(counted).swings(largest), logbook.pendulums, logbook.tolerance)
+}
