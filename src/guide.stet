@@ -1,10 +1,23 @@
 // Decides what the architect should do next. It's advice: any command that's allowed is accepted.
+import ./deck { Deck, Weight }
+import ./fit
 import ./inclining { Inclining }
+import ./logbook { Cause, Logbook, Reading }
 import ./protocol { Verb }
+import ./readiness { Side }
+import ./units { Metres }
 
 pub const no_test_open = "NEW <ship> to start a test, or OPEN <key> to return to one"
 
 pub fn next_step(inclining: Inclining) -> Text {
+  if inclining.stage is :finished(_) { return "QUIT" }
+  preparation(inclining)
+    else repeat(inclining)
+    else reading(inclining)
+    else move_or_finish(inclining)
+}
+
+fn preparation(inclining: Inclining) -> Text? {
   hull = inclining.hull
   if hull.particulars is none { return Verb.hull.usage() }
   if hull.rows.size < 2 {
@@ -25,6 +38,96 @@ pub fn next_step(inclining: Inclining) -> Text {
     return "{Verb.pendulum.usage()} once every WEIGHT is in"
   }
 
-  if inclining.stage is :preparing { return "BEGIN once every WEIGHT and PENDULUM is in" }
-  "{inclining.logbook.read_usage(inclining.next_step())}, or {Verb.move.usage()}"
+  if inclining.stage is :preparing { "BEGIN once every WEIGHT and PENDULUM is in" } else { none }
 }
+
+// ## Readings
+
+fn repeat(inclining: Inclining) -> Text? {
+  waiting = inclining.logbook.awaiting_repeat()
+  arrangement = inclining.deck.arrangement()
+  here = waiting.filter(rejected => rejected.arrangement == arrangement)
+  if here.last() is some(Reading { step, rejection: some(reason), .. }) {
+    // If the wind has dropped for good, it's the earlier readings that no longer fit.
+    way_out = if here.size > 1 {
+      "; if it's the earlier readings that were wrong, STRIKE those"
+    } else {
+      ""
+    }
+
+    return "{read_command(inclining)} to repeat reading {step}, {precaution(reason.cause)}{way_out}"
+  }
+
+  rejected = try waiting.first()
+  for i, weight in inclining.deck.weights {
+    place = rejected.arrangement[i]
+    if weight.at != place {
+      return "{move_command(weight, place)} to repeat reading {rejected.step}"
+    }
+  }
+
+  panic("a weight stands somewhere else than it did for that reading")
+}
+
+table precaution(cause: Cause) -> Str {
+  :wind     => "once the wind has settled"
+  :mooring  => "once the moorings are slack"
+  :pendulum => "once every pendulum hangs free"
+  :struck   => "once she's steady"
+}
+
+fn reading(inclining: Inclining) -> Text? {
+  if not inclining.logbook.is_read_since_last_move(inclining.deck) {
+    return "{read_command(inclining)} in mm, on battens that read higher to starboard"
+  }
+
+  if not has_just_bent(inclining.logbook) { return none }
+  "{read_command(inclining)} again, after checking the wind and the moorings"
+}
+
+fn has_just_bent(logbook: Logbook) -> Bool {
+  counted = logbook.counted()
+  not fit.is_straight(counted, logbook.tolerance)
+    and fit.is_straight(counted[..counted.size - 1], logbook.tolerance)
+}
+
+fn read_command(inclining: Inclining) -> Text {
+  inclining.logbook.read_usage(inclining.next_step())
+}
+
+// ## Moves
+
+// The usual pattern takes the port weights across one at a time, brings them back, and then does
+// the same with the starboard ones.
+fn move_or_finish(inclining: Inclining) -> Text {
+  deck = inclining.deck
+  obstacle = readiness.obstacle(deck, inclining.logbook) else return "FINISH, which is final"
+  match obstacle {
+    :not_returned => {
+      side: Side = if deck.moment() > 0 { :starboard } else { :port }
+      move_further(side, deck, inclining.logbook) else move_back(deck)
+    }
+    :not_tilted(side, _) => move_further(side, deck, inclining.logbook)
+      else "{Verb.move.usage()} to {side.name}, since {obstacle.text()}"
+    :not_straight =>
+      "MOVE and READ again, or STRIKE a reading that you doubt, since {obstacle.text()}"
+    :pendulums_disagree => "{Verb.pendulum.usage()}, since {obstacle.text()}"
+    :not_read | :not_repeated(_) => panic("readings and repeats are asked for first")
+  }
+}
+
+// Returns none if she has already been read further over than this, or no weight is left to cross.
+fn move_further(side: Side, deck: Deck, logbook: Logbook) -> Text? {
+  so_far = side.sign * deck.moment()
+  if logbook.counted().any(earlier => side.sign * earlier.moment > so_far) { return none }
+  weight =
+    try deck.weights.first_where(weight => weight.is_home() and side.sign * weight.at.units < 0)
+  move_command(weight, -weight.at)
+}
+
+fn move_back(deck: Deck) -> Text {
+  weight = deck.weights.first_where(weight => not weight.is_home()) else panic("a weight is away")
+  move_command(weight, weight.start.tcg)
+}
+
+fn move_command(weight: Weight, to: Metres) -> Text { "MOVE {weight.name} {weight.at} {to}" }

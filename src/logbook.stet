@@ -1,6 +1,6 @@
 // The pendulums and their readings. A reading may be rejected, but it's never removed.
 import server/store
-import ./deck { Arrangement }
+import ./deck { Arrangement, Deck }
 import ./refusal { Refusal }
 import ./units { Length, Mark, Name, Tolerance }
 
@@ -96,6 +96,11 @@ pub fn Logbook.reject(edit self, step: Int, reason: Reason) {
   }
 
   @readings[index].rejection = reason
+}
+
+pub fn Logbook.is_read_since_last_move(self, deck: Deck) -> Bool {
+  latest = @readings.last() else return false
+  latest.step > (deck.moves.last()?.step else 0)
 }
 
 pub fn Logbook.counted(self) -> List<Reading> { @readings.filter(reading => reading.counts()) }

@@ -34,7 +34,7 @@ pub fn obstacle(deck: Deck, logbook: Logbook) -> Obstacle? {
   if logbook.awaiting_repeat().first() is some(rejected) { return :not_repeated(rejected.step) }
   upright = logbook.readings.last() else return :not_read
   if not upright.counts() or upright.arrangement != deck.arrangement() { return :not_read }
-  if deck.moves.last() is some(move) and move.step > upright.step { return :not_read }
+  if not logbook.is_read_since_last_move(deck) { return :not_read }
 
   // A swing that's not much more than the error of a reading doesn't show that she tilted.
   least_swing = Millimetres(logbook.tolerance) * 10
