@@ -3,6 +3,7 @@ import ./fit
 import ./inclining { Inclining }
 import ./logbook { Logbook }
 import ./protocol { Answer, Command }
+import ./report
 import ./units { to_tonne_metres }
 
 pub fn run(edit inclining: Inclining, command: Command) -> Answer {
@@ -85,7 +86,7 @@ fn findings(before: Logbook, after: Logbook) -> List<Text> {
   for i, reading in after.readings {
     was_rejected = before.readings.get(i) is some(earlier) and not earlier.counts()
     if reading.rejection is some(reason) and not was_rejected {
-      lines.push("reading {reading.step} is rejected; {reason.text()}")
+      lines.push(report.rejection(reading, reason))
     }
   }
 

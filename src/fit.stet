@@ -68,6 +68,14 @@ pub fn Fit.passes_by(self, reading: Reading, tolerance: Tolerance) -> Bool {
 // Returns how many millimetres each pendulum swings when this moment is shifted.
 pub fn Fit.swings(self, moment: Int) -> List<F64> { @lines.map(line => line.slope * F64(moment)) }
 
+// Returns how many degrees to starboard of her starting attitude a reading shows her.
+pub fn Fit.tilt(self, reading: Reading, pendulums: [Pendulum]) -> F64 {
+  on_line = @swings(reading.moment)
+  swings =
+    List.filled_by(on_line.size, pendulum => on_line[pendulum] + @deviation(reading, pendulum))
+  common_tilt(swings, pendulums).atan().to_degrees()
+}
+
 pub fn is_straight(readings: [Reading], tolerance: Tolerance) -> Bool {
   if readings.is_empty() { return true }
   fit = Fit(readings)

@@ -10,7 +10,7 @@ import ./units { Metres }
 pub const no_test_open = "NEW <ship> to start a test, or OPEN <key> to return to one"
 
 pub fn next_step(inclining: Inclining) -> Text {
-  if inclining.stage is :finished(_) { return "QUIT" }
+  if inclining.stage is :finished(_) { return "REPORT, or QUIT" }
   preparation(inclining)
     else repeat(inclining)
     else reading(inclining)
@@ -101,7 +101,8 @@ fn read_command(inclining: Inclining) -> Text {
 // the same with the starboard ones.
 fn move_or_finish(inclining: Inclining) -> Text {
   deck = inclining.deck
-  obstacle = readiness.obstacle(deck, inclining.logbook) else return "FINISH, which is final"
+  obstacle = readiness.obstacle(deck, inclining.logbook)
+    else return "FINISH, which is final, so check the REPORT first"
   match obstacle {
     :not_returned => {
       side: Side = if deck.moment() > 0 { :starboard } else { :port }

@@ -1,7 +1,7 @@
 // These tests run the real main on a simulated network, disk and clock.
 import tasks
 import server/scenarios { checkpoint, power_loss, send_sigterm, set_disk_fault, start, write_bytes }
-import ./barge { prepared_lines }
+import ./barge { calm_result, prepared_lines }
 
 with scenarios
 
@@ -150,5 +150,35 @@ test "whatever fails, a confirmed move is kept, and sending a move again never m
     expect again.starts_with("ERR elsewhere")
       or (again.starts_with("OK") and not reply.starts_with("OK"))
     expect send("bo", "MOVE a 5 -5").starts_with("OK step 3")
+  })
+}
+
+test "there's no report without a key, and a blank line just repeats the prompt" {
+  with_server(() => {
+    _ = begin_test("ann")
+    connect("bo")
+    for line in ["REPORT", "DECK"] { expect send("bo", line).starts_with("ERR early") }
+    expect exchange("ann", "\r") == "OK ready\nNEXT MOVE a -5.000 5.000\n"
+  })
+}
+
+test "a result, and the reading that was rejected on the way, outlast a power failure" {
+  with_server(() => {
+    key = begin_test("ann")
+    for line in [
+      "MOVE a -5 5", "READ 3 600 380", "MOVE a 5 -5", "MOVE c 5 -5", "READ 6 420 236",
+      "READ 7 400 220", "MOVE c -5 5", "READ 9 500 300",
+    ] {
+      expect send("ann", line).starts_with("OK")
+    }
+
+    expect send("ann", "FINISH") == calm_result
+    report = exchange("ann", "REPORT")
+    expect report.contains("reading 6 is rejected; taut mooring suspected")
+
+    power_loss()
+    start([])
+    join_test("bo", key)
+    expect exchange("bo", "REPORT") == report
   })
 }

@@ -9,7 +9,15 @@ import ./refusal { Refusal }
 import ./survey { Item }
 import ./units { Label, Length, Load, Mark, Name, Position, Tolerance }
 
-pub type Request = new(ship: Label) | open(key: Text) | command(Command) | help | quit
+pub type Request =
+  | new(ship: Label)
+  | open(key: Text)
+  | command(Command)
+  | deck
+  | report
+  | help
+  | blank
+  | quit
 
 // A command changes the test that's open.
 pub type Command =
@@ -50,6 +58,8 @@ pub table Verb | arguments: Str                            | purpose: Str {
   read         | "<step> <mm>..."                          | "give each pendulum's mark on its batten"
   strike       | "<step> <remark>"                         | "reject a reading yourself"
   finish       | ""                                        | "get the result, which is final"
+  deck         | ""                                        | "show where the weights stand"
+  report       | ""                                        | "show the whole test"
   help         | ""                                        | "list the commands"
   quit         | ""                                        | "hang up"
 }
@@ -63,7 +73,8 @@ pub fn help() -> List<Text> {
 pub fn parse(line: [u8]) -> Request {
   text = line.utf8() else fail Refusal(:unknown, "that line isn't UTF-8")
   words = text.words().list()
-  verb = Verb.from_name((words.first() else "").lower_ascii())
+  first = words.first() else return :blank
+  verb = Verb.from_name(first.lower_ascii())
     else fail Refusal(:unknown, "there's no such command; HELP lists them")
 
   // A refusal may quote a word, and mustn't send control codes to a terminal.
@@ -74,6 +85,8 @@ pub fn parse(line: [u8]) -> Request {
   match (verb, words[1..]) {
     (:new, [_, ..]) => :new(label(words[1..]))
     (:open, [key]) => :open(key.lower_ascii())
+    (:deck, []) => :deck
+    (:report, []) => :report
     (:help, []) => :help
     (:quit, []) => :quit
     else => :command(parse_command(verb, words[1..]))

@@ -10,6 +10,7 @@ import ./guide
 import ./inclining { Inclining }
 import ./protocol { Answer, Command, Request }
 import ./refusal { Refusal }
+import ./report
 import ./state { database, TestId }
 import ./units { Label }
 
@@ -72,6 +73,12 @@ fn Session.run(edit self, request: Request) -> Turn {
     :new(ship) => @start(ship)
     :open(key) => @open(key)
     :command(command) => apply(@open_id(), command)
+    :deck => Answer { summary: "test weights", details: report.weights(@open_test().deck) }
+    :report => {
+      inclining = @open_test()
+      Answer { summary: "inclining test of {inclining.ship}", details: report.lines(inclining) }
+    }
+    :blank => Answer("ready")
     :help => Answer { summary: "commands", details: protocol.help() }
     :quit => return :hang_up("")
   }
@@ -104,6 +111,8 @@ fn Session.open(edit self, key: Str) -> Answer {
 fn Session.open_id(self) -> TestId {
   @opened else fail Refusal(:early, "start a NEW test or OPEN one first")
 }
+
+fn Session.open_test(self) -> Inclining { database.state().find(@open_id()) }
 
 // The test is read and replaced in one change, so a command sees all that others did before it.
 fn apply(id: TestId, command: Command) -> Answer {
