@@ -92,11 +92,12 @@ test "a shutdown says goodbye to an idle architect, and doesn't wait" {
   })
 }
 
-test "after a wrong key, commands don't go to the ship that was open before" {
+test "after a NEW or an OPEN that's refused, commands don't go to the ship that was open before" {
+  (refused, code) = each(("OPEN 0123", "missing"), ("open 01 23", "usage"), ("NEW", "usage"))
   with_server(() => {
     _ = start_test("ann", "Tern")
     expect send("ann", "HULL 60 12 1.025").starts_with("OK")
-    expect send("ann", "OPEN 0123").starts_with("ERR missing")
+    expect send("ann", refused).starts_with("ERR {code}")
     expect send("ann", "HULL 90 15 1.025") == "ERR early start a NEW test or OPEN one first"
   })
 }

@@ -70,6 +70,12 @@ pub fn help() -> List<Text> {
   columns(Verb.all.map(verb => [verb.usage(), verb.purpose]), [])
 }
 
+// Returns whether the line begins with NEW or OPEN, even if the rest of it is malformed.
+pub fn names_a_test(line: [u8]) -> Bool {
+  first = line.words().first() else return false
+  [Verb.new, Verb.open].any(verb => first.equals_no_case_ascii(verb.name))
+}
+
 pub fn parse(line: [u8]) -> Request {
   text = line.utf8() else fail Refusal(:unknown, "that line isn't UTF-8")
   words = text.words().list()

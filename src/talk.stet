@@ -54,6 +54,9 @@ pub fn send_goodbye(socket: net.Conn, reason: listener.EndReason) {
 }
 
 fn Session.respond(edit self, line: [u8]) -> Turn {
+  // If this line is refused, the ones that follow mustn't go to the ship that was open before.
+  if protocol.names_a_test(line) { @opened = none }
+
   @run(protocol.parse(line)) catch e {
     match e {
       // A stranger may be speaking another protocol, so its later lines mustn't run as commands.
@@ -87,7 +90,6 @@ fn Session.run(edit self, request: Request) -> Turn {
 }
 
 fn Session.start(edit self, ship: Label) -> Answer {
-  @opened = none
   if not rate.spend(new_tests, "{@source}", 1) {
     fail Refusal(:full, "an address may start {new_tests.n} tests in a day")
   }
@@ -100,8 +102,6 @@ fn Session.start(edit self, ship: Label) -> Answer {
 }
 
 fn Session.open(edit self, key: Str) -> Answer {
-  // If the key is wrong, the lines that follow mustn't go to the ship that was open before.
-  @opened = none
   id = state.id_for(key)
   inclining = database.state().find(id)
   @opened = id
