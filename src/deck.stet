@@ -35,7 +35,30 @@ pub fn Deck.add(edit self, name: Name, start: Load, breadth: Length) {
 
 pub fn Deck.drop(edit self, name: Name) { _ = @weights.remove(@index_of(name)) }
 
+// One more move is on record. It took its weight from where that stood, and nothing else changed.
+pub spec fn is_one_move(before: Deck, after: Deck, move: Move) -> Bool {
+  after.moves == before.moves + [move]
+    and after.weights.size == before.weights.size
+    and any moved in 0..before.weights.size {
+      before.weights[moved].name == move.weight
+        and before.weights[moved].at == move.from
+        and after.weights[moved] == Weight { ..before.weights[moved], at: move.to }
+        and every other in 0..before.weights.size {
+          other == moved or after.weights[other] == before.weights[other]
+        }
+    }
+}
+
 pub fn Deck.shift(edit self, move: Move, breadth: Length) {
+  claim if succeeds { is_one_move(old self, self, move) } else { identical(self, old self) }
+
+  // A weight can always go from where it stands to another place on the deck, within the quota.
+  spec stands_there =
+    (old @weights).first_where(weight => weight.name == move.weight)?.at == move.from
+  spec is_on_deck = -breadth.units <= 2 * move.to.units <= breadth.units
+  claim succeeds
+    == (stands_there and move.to != move.from and is_on_deck and old @moves.size < max_moves)
+
   index = @index_of(move.weight)
   at = @weights[index].at
   if move.from != at {

@@ -2,7 +2,7 @@
 import server/store
 import ./deck { Deck, Move }
 import ./hull { Hull }
-import ./logbook { Logbook, Pendulum, Reading, Reason }
+import ./logbook { keeps_readings, Logbook, Pendulum, Reading, Reason }
 import ./outcome { Outcome }
 import ./readiness
 import ./refusal { Refusal }
@@ -20,6 +20,16 @@ pub type Inclining {
   pub readonly deck: Deck = Deck(),
   pub readonly logbook: Logbook = Logbook(),
 }
+  // Once the moves have begun, a weight goes nowhere except by a move from where it stands.
+  claim every method except [hull_to_edit, survey_to_edit] {
+    old @stage is :preparing
+      or @deck == old @deck
+      or (@deck.moves.last() is some(move) and deck.is_one_move(old @deck, @deck, move))
+  }
+  // No reading is erased or altered, and no rejection is undone or reworded.
+  claim every method except [hull_to_edit, survey_to_edit] {
+    keeps_readings(old @logbook.readings, @logbook.readings)
+  }
 
 pub Inclining is store.Row
 
@@ -121,6 +131,8 @@ pub fn Inclining.strike(edit self, step: Int, remark: Label) {
 
 // Rejecting a reading moves the line, which may show up another.
 fn reject_suspects(edit logbook: Logbook) {
+  claim keeps_readings(old logbook.readings, logbook.readings)
+
   loop {
     suspects = screening.suspects(logbook)
     if suspects.is_empty() { return }

@@ -40,6 +40,14 @@ pub type Logbook {
 
 pub Logbook is store.Row
 
+// Every reading is still there as it was taken, and a rejected one still has its reason.
+pub spec fn keeps_readings(before: [Reading], after: [Reading]) -> Bool {
+  after.size >= before.size and every i in 0..before.size {
+    after[i] == Reading { ..before[i], rejection: after[i].rejection }
+      and (before[i].rejection is none or after[i].rejection == before[i].rejection)
+  }
+}
+
 pub fn Logbook.new() -> Logbook { Logbook {} }
 
 // ## Pendulums

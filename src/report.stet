@@ -10,6 +10,11 @@ import ./survey { Survey }
 import ./units { Load, to_tonne_metres }
 
 pub fn lines(inclining: Inclining) -> List<Text> {
+  // Every rejected reading is in the report, with its reason.
+  claim every reading in inclining.logbook.readings {
+    if reading.rejection is some(reason) { result.has(rejection(reading, reason)) }
+  }
+
   entered = section("Hull", particulars(inclining.hull))
     + section("Flotation table", flotation_table(inclining.hull))
     + section("Survey", items(inclining.survey))
@@ -119,6 +124,10 @@ fn reading_row(reading: Reading, fitted: Fit?, hung: [Pendulum]) -> List<Text> {
 }
 
 fn rejections(logbook: Logbook) -> List<Text> {
+  claim every reading in logbook.readings {
+    if reading.rejection is some(reason) { result.has(rejection(reading, reason)) }
+  }
+
   var body = List<Text>()
   for reading in logbook.readings {
     if reading.rejection is some(reason) { body.push(rejection(reading, reason)) }
