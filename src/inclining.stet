@@ -30,6 +30,14 @@ pub type Inclining {
   claim every method except [hull_to_edit, survey_to_edit] {
     keeps_readings(old @logbook.readings, @logbook.readings)
   }
+  // A result comes only once she has been tilted both ways and returned, and every repeat is in.
+  claim every method except [hull_to_edit, survey_to_edit] {
+    if old @stage is :finished(_) {
+      identical(self, old self)
+    } else {
+      @stage is not :finished(_) or readiness.is_fully_inclined(@deck, @logbook)
+    }
+  }
 
 pub Inclining is store.Row
 
@@ -117,6 +125,16 @@ pub fn Inclining.move_weight(edit self, weight: Name, from: Position, to: Positi
 
 // The step's number keeps a reading from being entered twice, or after somebody else's move.
 pub fn Inclining.read(edit self, step: Int, marks: List<Mark>) {
+  // A reading is put down to the places where the weights really stand.
+  claim if succeeds {
+    @logbook.readings.get(old @logbook.readings.size) is some(taken)
+      and taken.marks == marks
+      and taken.arrangement == @deck.weights.map(weight => weight.at)
+      and taken.moment == @deck.weights.sum(
+        weight => weight.start.mass.units * (weight.at.units - weight.start.tcg.units)
+      )
+  }
+
   @check_moving()
   if step != @next_step() { fail Refusal(:stale, "the next step is {@next_step()}") }
   @logbook.record(Reading { step, arrangement: @deck.arrangement(), moment: @deck.moment(), marks })
@@ -143,6 +161,11 @@ fn reject_suspects(edit logbook: Logbook) {
 // ## The result
 
 pub fn Inclining.finish(edit self) -> Outcome {
+  claim if succeeds { @stage == :finished(result) and old @stage is :moving }
+  claim if succeeds {
+    @survey.is_empty_ship(result.empty, result.tested, @deck.weights.map(weight => weight.start))
+  }
+
   @check_moving()
   if readiness.obstacle(@deck, @logbook) is some(obstacle) { fail Refusal(:early, obstacle.text()) }
   test_weights = @deck.weights.map(weight => weight.start)

@@ -20,6 +20,9 @@ pub fn work_out(
   pendulums: [Pendulum],
   readings: [Reading],
 ) -> Outcome {
+  // A rejected reading never counts toward a result.
+  proved require every reading in readings { reading.rejection is none }
+
   flotation = hull.flotation()
   displacement = F64(flotation.displacement)
 

@@ -29,7 +29,45 @@ pub fn Obstacle.text(self) -> Text {
   }
 }
 
+// What has to be true before any result is issued.
+pub spec fn is_fully_inclined(deck: Deck, logbook: Logbook) -> Bool {
+  closing = logbook.readings.last() else return false
+  least = 10 * logbook.tolerance.units
+  is_returned = every weight in deck.weights { weight.at == weight.start.tcg }
+  is_read_there =
+    closing.rejection is none and closing.arrangement == deck.weights.map(weight => weight.at)
+  went_to_starboard = any reading in logbook.readings {
+    reading.rejection is none
+      and reading.moment > 0
+      and hangs_to_starboard_of(reading, closing, least)
+  }
+
+  went_to_port = any reading in logbook.readings {
+    reading.rejection is none
+      and reading.moment < 0
+      and hangs_to_starboard_of(closing, reading, least)
+  }
+
+  is_each_repeated = every reading in logbook.readings {
+    reading.rejection is none or any later in logbook.readings {
+      later.rejection is none
+        and later.step > reading.step
+        and later.arrangement == reading.arrangement
+    }
+  }
+
+  is_returned and is_read_there and went_to_starboard and went_to_port and is_each_repeated
+}
+
+spec fn hangs_to_starboard_of(first: Reading, second: Reading, least: Int) -> Bool {
+  every i in 0..min(first.marks.size, second.marks.size) {
+    first.marks[i].units >= second.marks[i].units + least
+  }
+}
+
 pub fn obstacle(deck: Deck, logbook: Logbook) -> Obstacle? {
+  claim if result is none { is_fully_inclined(deck, logbook) }
+
   if not deck.is_as_started() { return :not_returned }
   if logbook.awaiting_repeat().first() is some(rejected) { return :not_repeated(rejected.step) }
   upright = logbook.readings.last() else return :not_read

@@ -42,7 +42,47 @@ pub fn Survey.free_surface(self) -> TonneMetres {
   })
 }
 
+// The empty ship has what was tested and what's missing, without the test weights and all else
+// that was surveyed. Her weight is exact, and her center is right to the nearest millimetre.
+pub spec fn Survey.is_empty_ship(self, empty: Load, tested: Load, test_weights: [Load]) -> Bool {
+  empty.mass.units == @left_over(:mass, tested, test_weights)
+    and balances(empty, empty.lcg, @left_over(:lengthwise, tested, test_weights))
+    and balances(empty, empty.tcg, @left_over(:crosswise, tested, test_weights))
+    and balances(empty, empty.vcg, @left_over(:upward, tested, test_weights))
+}
+
+type Measure = mass | lengthwise | crosswise | upward
+
+spec fn measured(measure: Measure, load: Load) -> Int {
+  match measure {
+    :mass => load.mass.units
+    :lengthwise => load.mass.units * load.lcg.units
+    :crosswise => load.mass.units * load.tcg.units
+    :upward => load.mass.units * load.vcg.units
+  }
+}
+
+spec fn Survey.left_over(self, measure: Measure, tested: Load, test_weights: [Load]) -> Int {
+  missing = @items.sum(item => if item.kind is :add { measured(measure, item.load) } else { 0 })
+  foreign = @items.sum(item => if item.kind is :remove | :tank(_) {
+    measured(measure, item.load)
+  } else {
+    0
+  })
+
+  measured(measure, tested)
+    + missing
+    - foreign
+    - test_weights.sum(weight => measured(measure, weight))
+}
+
+spec fn balances(empty: Load, at: Position, moment: Int) -> Bool {
+  -empty.mass.units <= 2 * (at.units * empty.mass.units - moment) <= empty.mass.units
+}
+
 pub fn Survey.empty_ship(self, tested: Load, test_weights: [Load]) -> Load {
+  claim if succeeds { @is_empty_ship(result, tested, test_weights) }
+
   kilograms = @net(tested, test_weights, load => load.mass.units)
   mass = Mass.of(Tonnes.units(kilograms)) else fail Refusal(
     :implausible,
