@@ -1,0 +1,118 @@
+// Whole dialogues, on generated ships and with generated slips.
+import ./barge { after, prepared_lines, read, send, send_all, usual_moves }
+import ./guide
+import ./logbook
+import ./units
+
+type EmptyTonnes = Int where 1_000 <= it <= 1_700
+type HeightCm = Int where 200 <= it <= 500
+type OffsetCm = Int where -50 <= it <= 50
+type StoresTonnes = Int where 1 <= it <= 80
+
+// This works forward from a ship's true figures to what would be measured, using a box's own
+// formulas and not the table's. The dialogue then has to find its way back.
+test "the result is the ship that the measurements came from" (
+  empty: EmptyTonnes,
+  height: HeightCm,
+  offset: OffsetCm,
+  stores: StoresTonnes,
+) {
+  (lcg, vcg) = (30.0 + F64(offset) / 100.0, F64(height) / 100.0)
+  displacement = F64(empty) + 29.52 + F64(stores)
+  draft = displacement / (60.0 * 12.0 * 1.01)
+  kg = (F64(empty) * vcg + 29.52 * 4.5 + F64(stores) * 2.0) / displacement
+  gm = draft / 2.0 + 12.0 / draft - kg - 60.0 / displacement
+  forward_of_middle = (F64(empty) * (lcg - 30.0) + F64(stores) * 5.0) / displacement
+  trim = forward_of_middle * 12.0 * draft / 60.0
+
+  var inclining = after(["HULL 60 12 1.025"])
+  for centimetres in 130..270 by 2 {
+    level = F64(centimetres) / 100.0
+    km = level / 2.0 + 12.0 / level
+    send_all(edit inclining, [
+      "ROW {level} {(738.0 * level).to_fixed(3)} {km.to_fixed(3)} 30 30 36.9",
+    ])
+  }
+
+  send_all(edit inclining, [
+    "AFLOAT {(draft - trim / 2.0).to_fixed(3)} {(draft + trim / 2.0).to_fixed(3)} 1.01 0",
+    "TANK stores {stores} 35 0 2 60",
+    "SURVEYED",
+  ])
+  send_all(edit inclining, prepared_lines.last_items(6))
+  send_all(edit inclining, ["BEGIN", "READ 1 0 0"])
+  for move, weights_over in [1, 2, 1, 0, -1, -2, -1, 0] {
+    tilt = 73.8 * F64(weights_over) / (displacement * gm)
+    marks = "{(5_000.0 * tilt).to_fixed(1)} {(4_000.0 * tilt).to_fixed(1)}"
+    send_all(edit inclining, [usual_moves[move], "READ {2 * move + 3} {marks}"])
+  }
+
+  // The drafts are only to the millimetre, and half of one is 0.36 t.
+  found = inclining.finish().empty
+  expect (F64(found.mass) - F64(empty)).abs() < 0.8
+  expect (F64(found.lcg) - lcg).abs() < 0.01
+  expect (F64(found.vcg) - vcg).abs() < 0.015
+}
+
+type Which = a | b | c | d
+type Place = Int where -6 <= it <= 6
+type Push = Int where -40 <= it <= 40
+
+type Act =
+  | move(Which, from: Place, to: Place)
+  | move_from_its_place(Which, to: Place)
+  | read_truly
+  | read_pushed(Push)
+  | read_anything(units.Mark, units.Mark)
+  | strike(u8)
+  | obey
+  | finish
+
+fn act(edit inclining: Inclining, what: Act) {
+  _ = match what {
+    :move(which, from, to) => send(edit inclining, "MOVE {which.name} {from} {to}")
+    :move_from_its_place(which, to) =>
+      send(edit inclining, "MOVE {which.name} {inclining.deck.weights[Int(which)].at} {to}")
+    :read_truly => read(edit inclining)
+    :read_pushed(push) => read(edit inclining, push)
+    :read_anything(fore, aft) => send(edit inclining, "READ {inclining.next_step()} {fore} {aft}")
+    :strike(step) => send(edit inclining, "STRIKE {step} doubtful")
+    :obey => return obey(edit inclining, 12)
+    :finish => send(edit inclining, "FINISH")
+  }
+}
+
+// Follows this many of the guide's prompts, each of which has to be accepted.
+fn obey(edit inclining: Inclining, prompts: Int) {
+  for _ in 0..prompts {
+    if inclining.logbook.readings.size >= logbook.max_readings { return }
+    prompt = guide.next_step(inclining)
+    match prompt.words().list() {
+      ["MOVE", weight, from, to, ..] if from.to_float() is not none =>
+        send_all(edit inclining, ["MOVE {weight} {from} {to}"])
+      ["READ", ..] => expect read(edit inclining).starts_with("OK")
+      ["FINISH,", ..] => send_all(edit inclining, ["FINISH"])
+      else => return
+    }
+  }
+}
+
+test "whatever the architect does, the guide's advice is allowed, and the report has every rejection" (
+  acts: [Act; 12],
+) {
+  var inclining = after(prepared_lines + ["BEGIN", "READ 1 500 300"])
+  for what in acts {
+    act(edit inclining, what)
+    expect not guide.next_step(inclining).is_empty()
+  }
+
+  rejected = inclining.logbook.readings.count(reading => reading.rejection is not none)
+  expect report.lines(inclining).count(line => line.contains(" is rejected; ")) == rejected
+}
+
+test "any line gets a reply" (line: Text) {
+  _ = protocol.parse(line) catch refusal {
+    expect protocol.refused(refusal).count("\n") == 1
+    return
+  }
+}
