@@ -54,6 +54,7 @@ test "a stranger's unknown line closes the connection, and an architect's slip d
     expect send("ann", "HLEP").starts_with("ERR unknown")
     expect send("ann", "OPEN") == "ERR usage write OPEN <key>"
     expect send("ann", "HELP") == "OK commands"
+    expect exchange("ann", "HELP").contains("port is negative")
     expect exchange("ann", "QUIT") == "BYE\n"
   })
 }

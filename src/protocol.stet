@@ -66,8 +66,14 @@ pub table Verb | arguments: Str                            | purpose: Str {
 
 pub fn Verb.usage(self) -> Text { "{@name.upper_ascii()} {@arguments}".trim_end() }
 
+const conventions: List<Text> = [
+  "Lengths are in metres, weights in tonnes, densities in t/m3 and the list in degrees.",
+  "The MCT is in t.m for a centimetre of trim, and the free surface moment (FSM) is in t.m.",
+  "Measure forward from the aft perpendicular, up from the keel, and to starboard; port is negative.",
+]
+
 pub fn help() -> List<Text> {
-  columns(Verb.all.map(verb => [verb.usage(), verb.purpose]), [])
+  columns(Verb.all.map(verb => [verb.usage(), verb.purpose]), []) + conventions
 }
 
 // Returns whether the line begins with NEW or OPEN, even if the rest of it is malformed.
