@@ -14,3 +14,15 @@
 5. The empty ship is the ship as tested, less the test weights and all that doesn't belong aboard, plus all that's missing.
 6. Nothing that the server has confirmed is lost, and a result never changes once it's issued.
 7. Nobody sees or changes my test without its key.
+
+## Other rules
+- BEGIN needs a table that covers her draft, a complete survey, a weight and a pendulum. The table is never extrapolated, and its displacement has to rise with draft.
+- BEGIN fixes the weights, the tolerance and the set of pendulums. The hull, the table, the drafts, the survey and the pendulums' lengths can be corrected until FINISH.
+- A weight has to stay within the hull's breadth. The pendulums have to be read before the first move, and after the last.
+- Every counted reading is judged again after each READ or STRIKE, so one that passed at first may be rejected later. A rejection is never undone.
+- Any later counted reading with every weight in the same place is a repeat, even if it was taken before the rejection.
+- There's no result while the counted readings are off their line, or while one tilt can't explain every pendulum's swing at the largest moment, to within the tolerance.
+- The prompt is advice. Any move that's allowed is accepted.
+- Items and weights have one-word names, in which case is ignored. A second item, weight or row with the same name or draft is refused. Numbers with too many decimals are refused, and not rounded.
+- A NEW or an OPEN leaves the open test, even if it's refused. With no test open, a line that isn't a command ends the connection.
+- A test may have 2,000 rows, 2,000 items, 32 weights, 8 pendulums, 2,000 moves and 200 readings. An address may start 100 tests in a day. A line may have 1,024 bytes, and a connection may be idle for two hours.

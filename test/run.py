@@ -1,12 +1,13 @@
 #!/usr/bin/env python3
-"""Drives the built server over real sockets: the largest test that the quotas allow, a crowd of
-architects, a kill and a clean stop. The test runner sets PROGRAM and PORT."""
+"""Drives the built server over real sockets: README.md's example, the largest test that the quotas
+allow, a crowd of architects, a kill and a clean stop. The test runner sets PROGRAM and PORT."""
 import os
 import random
 import socket
 import subprocess
 import time
 from concurrent.futures import ThreadPoolExecutor
+from pathlib import Path
 
 PORT = int(os.environ["PORT"])
 
@@ -38,6 +39,13 @@ class Architect:
         self.slowest = max(self.slowest, time.monotonic() - began)
         assert reply.startswith(expected), f"{request} gave {reply}"
         return reply
+
+
+def example():
+    architect = Architect()
+    *requests, _ = (Path(__file__).parent.parent / "examples/barge.txt").read_text().splitlines()
+    replies = [architect.send(request) for request in requests]
+    assert "1402.000 t; LCG 30.261 m, TCG 0.009 m, VCG 4.482 m" in replies[-2]
 
 
 def name(number):
@@ -121,6 +129,7 @@ def crowd(size):
 
 server = start_server()
 try:
+    example()
     key, report = largest_test()
     crowd(100)
 
