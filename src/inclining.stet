@@ -20,6 +20,13 @@ pub type Inclining {
   pub readonly deck: Deck = Deck(),
   pub readonly logbook: Logbook = Logbook(),
 }
+  // There's no way back from BEGIN, which fixes the tolerance and the number of pendulums.
+  claim every method except [hull_to_edit, survey_to_edit] {
+    old @stage is :preparing
+      or (@stage is not :preparing
+        and @logbook.tolerance == old @logbook.tolerance
+        and @logbook.pendulums.size == old @logbook.pendulums.size)
+  }
   // Once the moves have begun, a weight goes nowhere except by a move from where it stands.
   claim every method except [hull_to_edit, survey_to_edit] {
     old @stage is :preparing
@@ -125,6 +132,8 @@ pub fn Inclining.move_weight(edit self, weight: Name, from: Position, to: Positi
 
 // The step's number keeps a reading from being entered twice, or after somebody else's move.
 pub fn Inclining.read(edit self, step: Int, marks: List<Mark>) {
+  claim if succeeds { @stage is :moving and marks.size == @logbook.pendulums.size }
+
   // A reading is put down to the places where the weights really stand.
   claim if succeeds {
     @logbook.readings.get(old @logbook.readings.size) is some(taken)
