@@ -1,10 +1,7 @@
 # Notes
 
 ## Open questions about the spec
-- **How far off is a suspect reading?** SPEC.md doesn't say. Here it's more than 2 mm from the fitted line on any pendulum's batten, and the architect can set another tolerance before the moves begin.
-- **How much tilt counts as "tilted"?** Here every pendulum has to swing ten times the tolerance, toward the side that the weight went to, in a reading that wasn't rejected.
-- **Is the "starting arrangement" a place for each weight, or just no net shift?** Here each weight has to be back in its own place, and the pendulums have to be read there.
-- **Who may use a test?** SPEC.md has no accounts. Here each test has a secret key, and whoever has the key may do anything with that test.
+None.
 
 ## Rules that must always hold
 1. A weight moves only from where it stands, and no other weight moves with it.
@@ -16,6 +13,10 @@
 7. Nobody sees or changes my test without its key.
 
 ## Other rules
+- A suspect reading is more than the tolerance from the fitted line, on any pendulum's batten.
+- She counts as tilted once every pendulum has swung ten times the tolerance, toward the side that the weight went to, in a reading that wasn't rejected.
+- The starting arrangement has each weight in its own place, and the pendulums have to be read there.
+- There are no accounts. Whoever has a test's key may do anything with that test.
 - BEGIN needs a table that covers her draft, a complete survey, a weight and a pendulum. The table is never extrapolated, and its displacement has to rise with draft.
 - BEGIN fixes the weights, the tolerance and the set of pendulums. The hull, the table, the drafts, the survey and the pendulums' lengths can be corrected until FINISH.
 - A weight has to stay within the hull's breadth. The pendulums have to be read before the first move, and after the last.
