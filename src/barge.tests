@@ -81,3 +81,23 @@ pub fn inclined(pushes: [Int]) -> Inclining {
 
   inclining
 }
+
+// The barge of examples/barge.txt, just after BEGIN, with another mass for the weight b.
+pub fn example_with_b(tonnes: Str) -> Inclining {
+  after(
+    table_lines + [
+      "AFLOAT 2.05 1.95 1.025 0.2",
+      "REMOVE staging 6.48 40 0 9",
+      "TANK fuel 40 10 0 1 147.6",
+      "ADD mast 2 30 0 12",
+      "SURVEYED",
+      "WEIGHT a 7.38 28 -5 4.5",
+      "WEIGHT b {tonnes} 32 -5 4.5",
+      "WEIGHT c 7.38 26 5 4.5",
+      "WEIGHT d 7.38 34 5 4.5",
+      "PENDULUM fore 5",
+      "PENDULUM aft 4",
+      "BEGIN",
+    ]
+  )
+}

@@ -1,5 +1,8 @@
-import ./barge { after, inclined, prepared_lines, read, send, send_all }
+import ./barge {
+  after, example_with_b, inclined, prepared_lines, read, send, send_all, usual_moves,
+}
 import ./inclining { Inclining }
+import ./report
 
 fn rejections(inclining: Inclining) -> List<(Int, Cause)> {
   inclining.logbook.readings.filter_map(
@@ -66,4 +69,81 @@ test "a wider tolerance lets more through" {
   )
   expect read(edit inclining, 12) == "OK reading 6 is recorded"
   expect read(edit inclining, 40).contains("reading 7 is rejected")
+}
+
+test "a mooring isn't taken for wind when the other readings are a millimetre out" {
+  var inclining = inclined([-1, 1, -9])
+  _ = read(edit inclining, -9)
+  for i, push in [1, -1, 1, 0] {
+    send_all(edit inclining, [usual_moves[i + 2]])
+    _ = read(edit inclining, push)
+  }
+
+  expect rejections(inclining) == [(5, :mooring), (6, :mooring)]
+}
+
+// ## Weights that aren't quite alike
+
+const out_to_starboard: List<Text> = [
+  "READ 1 500 300", "MOVE a -5 5", "READ 3 600 380", "MOVE b -5 5",
+]
+
+const lighter_result = "OK the empty ship weighs 1402.369 t; LCG 30.262 m, TCG 0.008 m, VCG 4.484 m"
+
+// Makes it as far as the first move to port, after two readings that a mooring held back.
+fn held_to_starboard(b: Str, held_marks: Str, marks_for_b: Str) -> Inclining {
+  var inclining = example_with_b(b)
+  send_all(
+    edit inclining,
+    out_to_starboard + [
+      "READ 5 {held_marks}",
+      "READ 6 {held_marks}",
+      "MOVE a 5 -5",
+      "READ 8 {marks_for_b}",
+      "MOVE b 5 -5",
+      "READ 10 500 300",
+      "MOVE c 5 -5",
+    ],
+  )
+  inclining
+}
+
+test "a mooring is blamed only once she has been read to port" {
+  (b, held_marks, marks_for_b, short) =
+    each(("7.011", "675 440", "595 376", "20.0"), ("5.904", "670 436", "580 364", "10.0"))
+  var inclining = held_to_starboard(b, held_marks, marks_for_b)
+  expect rejections(inclining).is_empty()
+  expect send(edit inclining, "READ 12 400 220") == """
+    OK reading 12 is recorded
+      reading 5 is rejected; taut mooring suspected: fore hung {short} mm to port of the line
+      reading 6 is rejected; taut mooring suspected: fore hung {short} mm to port of the line
+    """
+}
+
+test "one repeat with the mooring slack leads to the result" {
+  var inclining = held_to_starboard("7.011", "675 440", "595 376")
+  send_all(edit inclining, [
+    "READ 12 400 220", "MOVE c -5 5", "MOVE a -5 5", "MOVE b -5 5", "READ 16 695 456",
+    "MOVE a 5 -5", "MOVE b 5 -5", "READ 19 500 300",
+  ])
+  expect send(edit inclining, "FINISH") == lighter_result
+  rejected = report.lines(inclining).filter(line => line.contains(" is rejected; "))
+  expect rejected.map(line => line.cut(';').0) == ["reading 5 is rejected", "reading 6 is rejected"]
+}
+
+test "a mooring that's slackened in time is blamed at once" {
+  var inclining = example_with_b("7.011")
+  send_all(edit inclining, out_to_starboard + ["READ 5 675 440", "READ 6 695 456"])
+  expect rejections(inclining) == [(5, :mooring)]
+}
+
+test "a gust that spoils the first reading is still blamed on the wind" {
+  var inclining = example_with_b("7.011")
+  send_all(edit inclining, [
+    "READ 1 520 316", "MOVE a -5 5", "READ 3 600 380", "MOVE b -5 5", "READ 5 695 456",
+    "READ 6 695 456", "MOVE a 5 -5", "READ 8 595 376", "MOVE b 5 -5", "READ 10 500 300",
+    "MOVE c 5 -5", "READ 12 400 220", "MOVE c -5 5", "READ 14 500 300",
+  ])
+  expect rejections(inclining) == [(1, :wind)]
+  expect send(edit inclining, "FINISH") == lighter_result
 }
