@@ -56,13 +56,11 @@ pub const usual_moves: List<Text> = [
 ]
 
 // Reads the pendulums of a barge whose GM is 2.5 m. Something else has pushed the fore one `push`
-// millimetres to starboard, and the aft one in proportion.
-pub fn read(edit inclining: Inclining, push: Int = 0) -> Text {
-  swing = inclining.deck.moment() / 738_000 + push
-  send(
-    edit inclining,
-    "READ {inclining.next_step()} {500 + swing} {(300.0 + 0.8 * F64(swing)).to_fixed(1)}",
-  )
+// millimetres to starboard, and the aft one in proportion. Each is then misread by its slip.
+pub fn read(edit inclining: Inclining, push: Int = 0, slips: [F64; 2] = [0.0, 0.0]) -> Text {
+  swing = F64(inclining.deck.moment()) / 738_000.0 + F64(push)
+  (fore, aft) = (500.0 + swing + slips[0], 300.0 + 0.8 * swing + slips[1])
+  send(edit inclining, "READ {inclining.next_step()} {fore.to_fixed(1)} {aft.to_fixed(1)}")
 }
 
 pub const calm: List<Int> = [0, 0, 0, 0, 0, 0, 0, 0, 0]

@@ -1,8 +1,13 @@
+import random
 import ./barge { after, calm, calm_result, inclined, prepared_lines, read, send, send_all }
+import ./units
 
-// Does as the guide says, with a push for each of the first readings, until it says to finish.
-// Returns the moves that it asked for.
-fn obey(edit inclining: Inclining, pushes: [Int]) -> List<Text> {
+// Does as the guide says until it says to finish, and returns the moves that it asked for.
+// Each prompt for a reading is passed to `take_reading`, which returns the reply.
+fn obey_with(
+  edit inclining: Inclining,
+  take_reading: fn(edit Inclining, Str) -> Text,
+) -> List<Text> {
   var moves = List<Text>()
   for _ in 0..100 {
     prompt = next_step(inclining)
@@ -11,16 +16,22 @@ fn obey(edit inclining: Inclining, pushes: [Int]) -> List<Text> {
         moves.push("{weight} {to}")
         send_all(edit inclining, ["MOVE {weight} {from} {to}"])
       }
-      ["READ", step, ..] => {
-        push = pushes.get(inclining.logbook.readings.size) else 0
-        expect read(edit inclining, push).starts_with("OK reading {step} ")
-      }
+      ["READ", step, ..] =>
+        expect take_reading(edit inclining, prompt).starts_with("OK reading {step} ")
       else => break
     }
   }
 
   expect next_step(inclining).starts_with("FINISH")
   moves
+}
+
+// Obeys, with a push for each of the first readings.
+fn obey(edit inclining: Inclining, pushes: [Int]) -> List<Text> {
+  obey_with(edit inclining, (edit ship, _) => {
+    push = pushes.get(ship.logbook.readings.size) else 0
+    read(edit ship, push)
+  })
 }
 
 test "the guide asks for the table, the survey, the weights and the pendulums in turn" {
@@ -85,4 +96,82 @@ test "where it has no move to offer, it says what's wanting" {
   send_all(edit inclining, ["DROP ROW 1.5", "DROP ROW 2", "ROW 3 2214 5.5 30 30 36.9"])
   expect next_step(inclining)
     == "ROW or AFLOAT, since the table needs a ROW on each side of 2.000 m"
+}
+
+// ## Any weights
+
+// The masses on one side of the deck, in kilograms. They differ by up to a fifth.
+type Kilograms = Int where 5_904 <= it <= 7_380
+type Stack = List<Kilograms> where 2 <= it.size <= 4
+
+// From five times the tolerance, to all that the lightest weight swings the fore pendulum.
+type Spoil = Int where 10 <= it <= 80
+
+fn begun_with(port: Stack, starboard: Stack) -> Inclining {
+  var lines = prepared_lines.filter(line => not line.starts_with("WEIGHT"))
+  for i, mass in port {
+    lines.push("WEIGHT p{i} {units.Tonnes.units(mass)} 30 -5 4.5")
+  }
+
+  for i, mass in starboard {
+    lines.push("WEIGHT s{i} {units.Tonnes.units(mass)} 30 5 4.5")
+  }
+
+  after(lines + ["BEGIN"])
+}
+
+fn rejected_steps(inclining: Inclining) -> List<Int> {
+  inclining.logbook.readings.filter(taken => not taken.counts()).map(taken => taken.step)
+}
+
+test "moorings at the outermost tilts cost the readings that they held, and nothing else" (
+  port: Stack,
+  starboard: Stack,
+  shortfall: Spoil,
+  seed: u64,
+) {
+  var taut: List<Side> = each([:starboard], [:port], [:starboard, :port])
+  is_port_first = each(false, true)
+  slip = each(0.0, 0.9)  // Rounded to the batten, that's still under half the tolerance.
+
+  var inclining = begun_with(port, starboard), rng = random.new(seed), held = List<Int>()
+  if is_port_first { send_all(edit inclining, ["READ 1 500 300", "MOVE s0 5 -5"]) }
+  _ = obey_with(edit inclining, (edit ship, prompt) => {
+    // She's as far over as she goes once every weight is on one side.
+    weights = ship.deck.weights
+    outermost = Side.all.first_where(side => weights.all(weight => side.sign * weight.at.units > 0))
+
+    // The architect misses a taut mooring until it's named as the cause.
+    if prompt.contains("once the moorings are slack") { taut.retain(side => side != outermost) }
+    var push = 0
+    if outermost is some(side) and taut.has(side) {
+      push = -side.sign * shortfall
+      held.push(ship.next_step())
+    }
+
+    read(edit ship, push, [slip * F64(rng.between(-1, 1)), slip * F64(rng.between(-1, 1))])
+  })
+
+  expect not held.is_empty()
+  expect rejected_steps(inclining) == held
+
+  // A millimetre is at most 1 in 125 of the shorter pendulum's widest swing.
+  expect (F64(inclining.finish().gm) - 2.5).abs() <= 0.002 + 0.025 * slip
+}
+
+test "a gust costs the reading that it spoiled, and nothing else" (
+  port: Stack,
+  starboard: Stack,
+  gust: Spoil,
+  when: u8,
+) {
+  usual_readings = 2 * (port.size + starboard.size) + 1
+  spoiled = Int(when) % usual_readings
+  var pushes = List.filled(usual_readings, 0)
+  pushes[spoiled] = each(-1, 1) * gust
+
+  var inclining = begun_with(port, starboard)
+  _ = obey(edit inclining, pushes)
+  expect rejected_steps(inclining) == [inclining.logbook.readings[spoiled].step]
+  expect (F64(inclining.finish().gm) - 2.5).abs() <= 0.002
 }
