@@ -11,6 +11,8 @@ None.
 5. The empty ship is the ship as tested, less the test weights and all that doesn't belong aboard, plus all that's missing.
 6. Nothing that the server has confirmed is lost, and a result never changes once it's issued.
 7. Nobody sees or changes my test without its key.
+8. If I obey the prompts, a mooring that shortens only the outermost tilt to a side costs me repeats, and never a sound reading or my result. That's for a shortfall of five times the tolerance or more, with two or more weights a side, whose moments differ by up to a fifth.
+9. A reading that a gust spoils is rejected.
 
 ## Other rules
 - A suspect reading is more than the tolerance from the fitted line, on any pendulum's batten.

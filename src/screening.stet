@@ -14,7 +14,10 @@ pub fn suspects(logbook: Logbook) -> List<Suspect> {
   if fit.is_straight(readings, logbook.tolerance) { return [] }
   majority = majority_on_one_line(readings, logbook.tolerance) else return []
   line = Fit(majority)
-  readings
+
+  // A line that bends toward a held reading can pass by most of the others, and miss sound ones.
+  open_to_blame = held_by_moorings(readings, logbook.tolerance) else readings
+  open_to_blame
     .filter(reading => not line.passes_by(reading, logbook.tolerance))
     .map(reading => Suspect {
       step: reading.step,
@@ -28,7 +31,7 @@ fn majority_on_one_line(readings: [Reading], tolerance: Tolerance) -> List<Readi
   var best: (Support, Fit)? = none
   for i, first in readings {
     for second in readings[i + 1..] {
-      if first.moment == second.moment { continue }
+      if not are_apart(first.moment, second.moment) { continue }
       line = Fit.through(first, second)
       support = support_for(line, (first.moment, second.moment), readings, tolerance) else continue
       if best is some((best_support, _)) and not support.beats(best_support) { continue }
@@ -60,10 +63,45 @@ fn support_for(
     if deviation > F64(tolerance) { continue }
     support.readings += 1
     support.scatter += deviation.powi(2)
-    if reading.moment != through.0 and reading.moment != through.1 { has_third_moment = true }
+    has_third_moment = has_third_moment
+      or (are_apart(reading.moment, through.0) and are_apart(reading.moment, through.1))
   }
 
   if has_third_moment and 2 * support.readings > readings.size { support } else { none }
+}
+
+// Test weights are never exactly alike. Moments within a fifth of each other are too close to show
+// which way a line runs, so they count as one.
+fn are_apart(first: Int, second: Int) -> Bool {
+  (first - second).abs() > max(first.abs(), second.abs()) / 5
+}
+
+// Returns the readings that fell well short at the far end of a tilt, if nothing else is amiss.
+fn held_by_moorings(readings: [Reading], tolerance: Tolerance) -> List<Reading>? {
+  inner_line = Fit(readings.filter(reading => not is_far_end(reading, readings)))
+
+  // The inner readings' own errors can hide two tolerances of a shortfall of five.
+  held = readings.filter(reading => {
+    side = F64(reading.moment.sign())
+    is_far_end(reading, readings) and any pendulum in 0..reading.marks.size {
+      side * inner_line.deviation(reading, pendulum) < -3.0 * F64(tolerance)
+    }
+  })
+
+  rest = readings.filter(reading => not held.has(reading))
+  if fit.is_straight(rest, tolerance) { held } else { none }
+}
+
+// Returns whether this is the outermost of two or more tilts to its side.
+fn is_far_end(reading: Reading, readings: [Reading]) -> Bool {
+  side = reading.moment.sign()
+  is_outermost(reading, readings)
+    and readings.any(other => 0 < side * other.moment < side * reading.moment)
+}
+
+fn is_outermost(reading: Reading, others: [Reading]) -> Bool {
+  side = reading.moment.sign()
+  others.all(other => side * other.moment <= side * reading.moment)
 }
 
 fn diagnose(reading: Reading, line: Fit, majority: [Reading], logbook: Logbook) -> Reason {
@@ -74,12 +112,10 @@ fn diagnose(reading: Reading, line: Fit, majority: [Reading], logbook: Logbook) 
   deviation = deviations[furthest]
 
   // A mooring comes taut at the far end of a tilt, and only ever holds her back.
-  side = reading.moment.sign()
-  falls_short = F64(side) * deviation < 0.0
-  is_outermost = majority.all(other => side * other.moment <= side * reading.moment)
+  falls_short = F64(reading.moment.sign()) * deviation < 0.0
   cause: Cause = if not fit.swing_together(deviations, pendulums, logbook.tolerance) {
     :pendulum
-  } else if falls_short and is_outermost {
+  } else if falls_short and is_outermost(reading, majority) {
     :mooring
   } else {
     :wind

@@ -82,6 +82,13 @@ test "a mooring isn't taken for wind when the other readings are a millimetre ou
   expect rejections(inclining) == [(5, :mooring), (6, :mooring)]
 }
 
+test "moorings on both sides aren't taken to explain a gust, if one side has only one tilt" {
+  var inclining = inclined([0, 20, 0])
+  send_all(edit inclining, ["MOVE a 5 -5", "MOVE b 5 -5", "MOVE c 5 -5"])
+  _ = read(edit inclining)
+  expect rejections(inclining) == [(3, :wind)]
+}
+
 // ## Weights that aren't quite alike
 
 const out_to_starboard: List<Text> = [
