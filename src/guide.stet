@@ -48,14 +48,18 @@ fn repeat(inclining: Inclining) -> Text? {
   arrangement = inclining.deck.arrangement()
   here = waiting.filter(rejected => rejected.arrangement == arrangement)
   if here.last() is some(Reading { step, rejection: some(reason), .. }) {
-    // If the wind has dropped for good, it's the earlier readings that no longer fit.
-    way_out = if here.size > 1 {
-      "; if it's the earlier readings that were wrong, STRIKE those"
+    request = "{read_command(inclining)} to repeat reading {step}"
+    if here.size == 1 { return "{request}, {precaution(reason.cause)}" }
+
+    // A mooring that holds her at several moves can look just like wind.
+    advice = if reason.cause is :wind {
+      "after checking both the wind and the moorings"
     } else {
-      ""
+      precaution(reason.cause)
     }
 
-    return "{read_command(inclining)} to repeat reading {step}, {precaution(reason.cause)}{way_out}"
+    // If the wind has dropped for good, it's the earlier readings that no longer fit.
+    return "{request}, {advice}; if it's the earlier readings that were wrong, STRIKE those"
   }
 
   rejected = try waiting.first()

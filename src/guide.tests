@@ -1,5 +1,7 @@
 import random
-import ./barge { after, calm, calm_result, inclined, prepared_lines, read, send, send_all }
+import ./barge {
+  after, calm, calm_result, example_with_b, inclined, prepared_lines, read, send, send_all,
+}
 import ./units
 
 // Does as the guide says until it says to finish, and returns the moves that it asked for.
@@ -74,7 +76,27 @@ test "it says what to put right before a repeat, and what to do if that fails to
   expect next_step(inclining)
     == "READ 14 <fore> <aft> to repeat reading 13, once the moorings are slack"
   _ = read(edit inclining, 20)
+  expect next_step(inclining).contains("to repeat reading 14, once the moorings are slack; ")
   expect next_step(inclining).ends_with("STRIKE those")
+}
+
+test "when a repeat is rejected as wind too, it names the wind, the moorings and STRIKE" {
+  var inclining = example_with_b("7.011")
+  send_all(edit inclining, [
+    "READ 1 500 300", "MOVE a -5 5", "READ 3 600 380", "MOVE b -5 5", "READ 5 695 456",
+    "MOVE a 5 -5",
+  ])
+  expect send(edit inclining, "READ 7 607 385.6").contains("reading 7 is rejected; wind suspected")
+  expect next_step(inclining)
+    == "READ 8 <fore> <aft> to repeat reading 7, once the wind has settled"
+
+  expect send(edit inclining, "READ 8 607 385.6").contains("reading 8 is rejected; wind suspected")
+  expect next_step(inclining)
+    == "READ 9 <fore> <aft> to repeat reading 8, after checking both the wind and the moorings; "
+      + "if it's the earlier readings that were wrong, STRIKE those"
+
+  expect send(edit inclining, "READ 9 595 376") == "OK reading 9 is recorded"
+  expect rejected_steps(inclining) == [7, 8]
 }
 
 test "after a wind that drops for good, striking the windy readings leads to a result" {
