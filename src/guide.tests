@@ -106,6 +106,13 @@ test "after a wind that drops for good, striking the windy readings leads to a r
   expect send(edit inclining, "FINISH") == calm_result
 }
 
+test "a mooring that leaves her too little tilt to starboard doesn't keep her from port" {
+  var inclining = after(prepared_lines + ["TOLERANCE 10", "BEGIN"])
+  _ = obey(edit inclining, [0, 0, -80, -80])
+  expect rejected_steps(inclining) == [5, 6]
+  expect send(edit inclining, "FINISH") == calm_result
+}
+
 test "where it has no move to offer, it says what's wanting" {
   central = prepared_lines.filter(line => not line.starts_with("WEIGHT"))
     + ["WEIGHT a 7.38 30 0 4", "BEGIN", "READ 1 0 0"]
