@@ -133,10 +133,13 @@ test "where it has no move to offer, it says what's wanting" {
 type Kilograms = Int where 5_904 <= it <= 7_380
 type Stack = List<Kilograms> where 2 <= it.size <= 4
 
-// From five times the tolerance, to all that the lightest weight swings the fore pendulum.
-type Spoil = Int where 10 <= it <= 80
+// With the widest tolerance, it takes two weights to tilt her far enough.
+type ToleranceMm = Int where 2 <= it <= 10
 
-fn begun_with(port: Stack, starboard: Stack) -> Inclining {
+// How much more than five times the tolerance a reading is spoiled by, in millimetres.
+type Excess = Int where 0 <= it <= 70
+
+fn begun_with(port: Stack, starboard: Stack, tolerance: ToleranceMm) -> Inclining {
   var lines = prepared_lines.filter(line => not line.starts_with("WEIGHT"))
   for i, mass in port {
     lines.push("WEIGHT p{i} {units.Tonnes.units(mass)} 30 -5 4.5")
@@ -146,7 +149,7 @@ fn begun_with(port: Stack, starboard: Stack) -> Inclining {
     lines.push("WEIGHT s{i} {units.Tonnes.units(mass)} 30 5 4.5")
   }
 
-  after(lines + ["BEGIN"])
+  after(lines + ["TOLERANCE {tolerance}", "BEGIN"])
 }
 
 fn rejected_steps(inclining: Inclining) -> List<Int> {
@@ -156,14 +159,16 @@ fn rejected_steps(inclining: Inclining) -> List<Int> {
 test "moorings at the outermost tilts cost the readings that they held, and nothing else" (
   port: Stack,
   starboard: Stack,
-  shortfall: Spoil,
+  tolerance: ToleranceMm,
+  excess: Excess,
   seed: u64,
 ) {
   var taut: List<Side> = each([:starboard], [:port], [:starboard, :port])
   is_port_first = each(false, true)
-  slip = each(0.0, 0.9)  // Rounded to the batten, that's still under half the tolerance.
+  slip = each(0.0, 0.45) * F64(tolerance)  // Even rounded, that's under half the tolerance.
 
-  var inclining = begun_with(port, starboard), rng = random.new(seed), held = List<Int>()
+  var inclining = begun_with(port, starboard, tolerance)
+  var rng = random.new(seed), held = List<Int>()
   if is_port_first { send_all(edit inclining, ["READ 1 500 300", "MOVE s0 5 -5"]) }
   _ = obey_with(edit inclining, (edit ship, prompt) => {
     // She's as far over as she goes once every weight is on one side.
@@ -174,7 +179,7 @@ test "moorings at the outermost tilts cost the readings that they held, and noth
     if prompt.contains("once the moorings are slack") { taut.retain(side => side != outermost) }
     var push = 0
     if outermost is some(side) and taut.has(side) {
-      push = -side.sign * shortfall
+      push = -side.sign * (5 * tolerance + excess)
       held.push(ship.next_step())
     }
 
@@ -191,15 +196,16 @@ test "moorings at the outermost tilts cost the readings that they held, and noth
 test "a gust costs the reading that it spoiled, and nothing else" (
   port: Stack,
   starboard: Stack,
-  gust: Spoil,
+  tolerance: ToleranceMm,
+  excess: Excess,
   when: u8,
 ) {
   usual_readings = 2 * (port.size + starboard.size) + 1
   spoiled = Int(when) % usual_readings
   var pushes = List.filled(usual_readings, 0)
-  pushes[spoiled] = each(-1, 1) * gust
+  pushes[spoiled] = each(-1, 1) * (5 * tolerance + excess)
 
-  var inclining = begun_with(port, starboard)
+  var inclining = begun_with(port, starboard, tolerance)
   _ = obey(edit inclining, pushes)
   expect rejected_steps(inclining) == [inclining.logbook.readings[spoiled].step]
   expect (F64(inclining.finish().gm) - 2.5).abs() <= 0.002
