@@ -113,6 +113,7 @@ fn move_or_finish(inclining: Inclining) -> Text {
       move_further(side, deck, inclining.logbook) else move_back(deck)
     }
     :not_tilted(side, _) => move_further(side, deck, inclining.logbook)
+      else move_to_settle_doubt(side, deck, inclining.logbook)
       else "{Verb.move.usage()} to {side.name}, since {obstacle.text()}"
     :not_straight =>
       "MOVE and READ again, or STRIKE a reading that you doubt, since {obstacle.text()}"
@@ -121,13 +122,29 @@ fn move_or_finish(inclining: Inclining) -> Text {
   }
 }
 
-// Returns none if she has already been read further over than this, or no weight is left to cross.
+// Returns none if she's on her way back from this side, or no weight is left to cross.
 fn move_further(side: Side, deck: Deck, logbook: Logbook) -> Text? {
+  to_cross = deck.weights.filter(weight => weight.is_home() and side.sign * weight.at.units < 0)
   so_far = side.sign * deck.moment()
-  if logbook.counted().any(earlier => side.sign * earlier.moment > so_far) { return none }
-  weight =
-    try deck.weights.first_where(weight => weight.is_home() and side.sign * weight.at.units < 0)
+  reach = so_far + to_cross.sum(weight => 2 * weight.start.mass.units * weight.at.units.abs())
+  furthest = logbook.counted().map(earlier => side.sign * earlier.moment).max() else so_far
+
+  // A repeat may have called her back before she had tilted far enough.
+  was_cut_short = furthest < reach and lacks_tilt(side, logbook)
+  if furthest > so_far and not was_cut_short { return none }
+  weight = try to_cross.first()
   move_command(weight, -weight.at)
+}
+
+fn lacks_tilt(side: Side, logbook: Logbook) -> Bool {
+  upright = logbook.counted().last_where(earlier => earlier.moment == 0) else return false
+  not readiness.has_tilted(side, upright, logbook)
+}
+
+// A mooring may be why she tilted too little, and a reading to the other side would show that.
+fn move_to_settle_doubt(side: Side, deck: Deck, logbook: Logbook) -> Text? {
+  if fit.is_straight(logbook.counted(), logbook.tolerance) { return none }
+  move_further(if side is :port { :starboard } else { :port }, deck, logbook)
 }
 
 fn move_back(deck: Deck) -> Text {

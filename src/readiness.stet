@@ -74,18 +74,21 @@ pub fn obstacle(deck: Deck, logbook: Logbook) -> Obstacle? {
   if not upright.counts() or upright.arrangement != deck.arrangement() { return :not_read }
   if not logbook.is_read_since_last_move(deck) { return :not_read }
 
-  // A swing that's not much more than the error of a reading doesn't show that she tilted.
-  least_swing = Millimetres(logbook.tolerance) * 10
   for side in Side.all {
-    if not logbook.readings.any(reading => is_tilted(reading, upright, side, least_swing)) {
-      return :not_tilted(side, least_swing)
-    }
+    if not has_tilted(side, upright, logbook) { return :not_tilted(side, swing_needed(logbook)) }
   }
 
   counted = logbook.counted()
   if not fit.is_straight(counted, logbook.tolerance) { return :not_straight }
   if not pendulums_agree(counted, logbook) { return :pendulums_disagree }
   none
+}
+
+// A swing that's not much more than the error of a reading doesn't show that she tilted.
+fn swing_needed(logbook: Logbook) -> Millimetres { Millimetres(logbook.tolerance) * 10 }
+
+pub fn has_tilted(side: Side, upright: Reading, logbook: Logbook) -> Bool {
+  logbook.readings.any(reading => is_tilted(reading, upright, side, swing_needed(logbook)))
 }
 
 fn is_tilted(reading: Reading, upright: Reading, side: Side, least_swing: Millimetres) -> Bool {
