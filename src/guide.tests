@@ -189,8 +189,8 @@ test "moorings at the outermost tilts cost the readings that they held, and noth
   expect not held.is_empty()
   expect rejected_steps(inclining) == held
 
-  // A millimetre is at most 1 in 125 of the shorter pendulum's widest swing.
-  expect (F64(inclining.finish().gm) - 2.5).abs() <= 0.002 + 0.025 * slip
+  // A millimetre is at most 1 in 64 of what one weight swings the shorter pendulum.
+  expect (F64(inclining.finish().gm) - 2.5).abs() <= 0.002 + 2.5 * slip / 64.0
 }
 
 test "a gust costs the reading that it spoiled, and nothing else" (
