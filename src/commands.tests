@@ -65,6 +65,7 @@ type Act =
   | read_pushed(Push)
   | read_anything(units.Mark, units.Mark)
   | strike(u8)
+  | strike_a_reading(u8)
   | obey
   | finish
 
@@ -76,7 +77,12 @@ fn act(edit inclining: Inclining, what: Act) {
     :read_truly => read(edit inclining)
     :read_pushed(push) => read(edit inclining, push)
     :read_anything(fore, aft) => send(edit inclining, "READ {inclining.next_step()} {fore} {aft}")
-    :strike(step) => send(edit inclining, "STRIKE {step} doubtful")
+    :strike(step) => send(edit inclining, "STRIKE {step} doubt about {step}")
+    :strike_a_reading(index) => {
+      readings = inclining.logbook.readings
+      step = readings[Int(index) % readings.size].step
+      send(edit inclining, "STRIKE {step} doubt about {step}")
+    }
     :obey => return obey(edit inclining, 12)
     :finish => send(edit inclining, "FINISH")
   }
@@ -97,17 +103,39 @@ fn obey(edit inclining: Inclining, prompts: Int) {
   }
 }
 
-test "whatever the architect does, the guide's advice is allowed, and the report has every rejection" (
+fn rejection_lines(inclining: Inclining) -> List<Text> {
+  report.lines(inclining).filter(line => line.contains(" is rejected; "))
+}
+
+// A reason is the remark that went with the STRIKE, or else a cause and how far off she hung.
+fn expect_reason(line: Str, step: Int) {
+  if line == "reading {step} is rejected; struck by the architect: doubt about {step}" { return }
+
+  (heading, detail) = line.cut_text(": ")
+  expect ["wind suspected", "taut mooring suspected", "the pendulums disagree"].any(
+    cause => heading == "reading {step} is rejected; {cause}"
+  )
+  expect (detail else "").words().list()
+      is ["fore" | "aft", "hung", off, "mm", "to", "port" | "starboard", "of", "the", "line"]
+    and off.to_float() is some(millimetres)
+    and millimetres >= 2.0
+}
+
+test "whatever the architect does, the guide's advice is allowed, and the report keeps every reason" (
   acts: [Act; 12],
 ) {
   var inclining = after(prepared_lines + ["BEGIN", "READ 1 500 300"])
   for what in acts {
+    earlier = rejection_lines(inclining)
     act(edit inclining, what)
     expect not guide.next_step(inclining).is_empty()
-  }
 
-  rejected = inclining.logbook.readings.count(reading => reading.rejection is not none)
-  expect report.lines(inclining).count(line => line.contains(" is rejected; ")) == rejected
+    reported = rejection_lines(inclining)
+    expect earlier.all(line => reported.has(line))
+    rejected = inclining.logbook.readings.filter(reading => reading.rejection is not none)
+    expect reported.size == rejected.size
+    for i, reading in rejected { expect_reason(reported[i], reading.step) }
+  }
 }
 
 test "any line gets a reply" (line: Text) {

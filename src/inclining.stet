@@ -151,6 +151,13 @@ pub fn Inclining.read(edit self, step: Int, marks: List<Mark>) {
 }
 
 pub fn Inclining.strike(edit self, step: Int, remark: Label) {
+  // The architect's own words are the reason.
+  claim if succeeds {
+    any struck in @logbook.readings {
+      struck.step == step and struck.rejection == some(Reason { cause: :struck, detail: remark })
+    }
+  }
+
   @check_moving()
   @logbook.reject(step, Reason { cause: :struck, detail: remark })
   reject_suspects(edit @logbook)

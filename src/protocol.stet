@@ -155,6 +155,9 @@ pub data Answer { summary: Text, details: List<Text> = [] }
 pub fn Answer.new(summary: Str) -> Answer { Answer { summary } }
 
 pub fn ok(answer: Answer) -> Text {
+  // Each detail, such as a line of the report, goes out whole.
+  claim every detail in answer.details { result.contains("  {detail}\n") }
+
   "OK {answer.summary}\n" + answer.details.map(detail => "  {detail}\n").join("")
 }
 

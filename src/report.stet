@@ -9,11 +9,18 @@ import ./outcome { Outcome }
 import ./survey { Survey }
 import ./units { Load, to_tonne_metres }
 
-pub fn lines(inclining: Inclining) -> List<Text> {
-  // Every rejected reading is in the report, with its reason.
-  claim every reading in inclining.logbook.readings {
-    if reading.rejection is some(reason) { result.has(rejection(reading, reason)) }
+// Every rejected reading has a line that gives its number, its cause and the whole of its detail.
+// This spells the line out, so that a slip in the code that words it can't change the rule too.
+pub spec fn gives_every_reason(written: [Text], logbook: Logbook) -> Bool {
+  every reading in logbook.readings {
+    if reading.rejection is some(reason) {
+      written.has("reading {reading.step} is rejected; {reason.cause.words}: {reason.detail}")
+    }
   }
+}
+
+pub fn lines(inclining: Inclining) -> List<Text> {
+  claim gives_every_reason(result, inclining.logbook)
 
   entered = section("Hull", particulars(inclining.hull))
     + section("Flotation table", flotation_table(inclining.hull))
@@ -124,9 +131,7 @@ fn reading_row(reading: Reading, fitted: Fit?, hung: [Pendulum]) -> List<Text> {
 }
 
 fn rejections(logbook: Logbook) -> List<Text> {
-  claim every reading in logbook.readings {
-    if reading.rejection is some(reason) { result.has(rejection(reading, reason)) }
-  }
+  claim gives_every_reason(result, logbook)
 
   var body = List<Text>()
   for reading in logbook.readings {
