@@ -11,6 +11,30 @@ data Line { mark_at_origin: F64, slope: F64 }
 // are still different as floats.
 pub type Fit { origin: Int, lines: List<Line> }
 
+// Every pendulum hung within the tolerance of its line. This does its own sums, as the next rule
+// does, so that a slip in the code below can't change the rule too.
+pub spec fn Fit.runs_through(self, reading: Reading, tolerance: Tolerance) -> Bool {
+  every i in 0..@lines.size {
+    shifted = F64(reading.moment - @origin)
+    reading.marks.get(i) is some(mark)
+      and (F64(mark) - @lines[i].mark_at_origin - @lines[i].slope * shifted).abs() <= F64(tolerance)
+  }
+}
+
+// At this moment, each line is within the tolerance of the swing that this tilt gives its pendulum.
+pub spec fn Fit.shows_tilt(
+  self,
+  tangent: F64,
+  moment: Int,
+  pendulums: [Pendulum],
+  tolerance: Tolerance,
+) -> Bool {
+  @lines.size >= pendulums.size and every i in 0..pendulums.size {
+    (@lines[i].slope * F64(moment) - tangent * F64(pendulums[i].length.units)).abs()
+      <= F64(tolerance)
+  }
+}
+
 // Fits by least squares. If every reading has the same moment, the lines are level.
 pub fn Fit.new(readings: [Reading]) -> Fit {
   require not readings.is_empty()
@@ -62,7 +86,9 @@ pub fn Fit.largest_deviation(self, reading: Reading) -> F64 {
 }
 
 pub fn Fit.passes_by(self, reading: Reading, tolerance: Tolerance) -> Bool {
-  @largest_deviation(reading) <= F64(tolerance)
+  claim if result { @runs_through(reading, tolerance) }
+
+  every pendulum in 0..@lines.size { @deviation(reading, pendulum).abs() <= F64(tolerance) }
 }
 
 // Returns how many millimetres each pendulum swings when this moment is shifted.
@@ -77,6 +103,10 @@ pub fn Fit.tilt(self, reading: Reading, pendulums: [Pendulum]) -> F64 {
 }
 
 pub fn is_straight(readings: [Reading], tolerance: Tolerance) -> Bool {
+  claim if result {
+    every reading in readings { Fit(readings).runs_through(reading, tolerance) }
+  }
+
   if readings.is_empty() { return true }
   fit = Fit(readings)
   readings.all(reading => fit.passes_by(reading, tolerance))

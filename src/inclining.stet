@@ -37,12 +37,14 @@ pub type Inclining {
   claim every method except [hull_to_edit, survey_to_edit] {
     keeps_readings(old @logbook.readings, @logbook.readings)
   }
-  // A result comes only once she has been tilted both ways and returned, and every repeat is in.
+  // A result comes only once she has been tilted both ways and returned, every repeat is in, and
+  // the readings that count agree.
   claim every method except [hull_to_edit, survey_to_edit] {
     if old @stage is :finished(_) {
       identical(self, old self)
     } else {
-      @stage is not :finished(_) or readiness.is_fully_inclined(@deck, @logbook)
+      @stage is not :finished(_)
+        or (readiness.is_fully_inclined(@deck, @logbook) and readiness.is_consistent(@logbook))
     }
   }
 

@@ -65,8 +65,27 @@ spec fn hangs_to_starboard_of(first: Reading, second: Reading, least: Int) -> Bo
   }
 }
 
+// The counted readings lie on one straight line for each pendulum, and at the largest of their
+// moments those lines show one tilt. It doesn't matter to this rule how the lines were found.
+pub spec fn is_consistent(logbook: Logbook) -> Bool {
+  counted = logbook.readings.filter(reading => reading.rejection is none)
+  any line: Fit {
+    agree_at_furthest(line, counted, logbook)
+      and every reading in counted { line.runs_through(reading, logbook.tolerance) }
+  }
+}
+
+spec fn agree_at_furthest(line: Fit, counted: [Reading], logbook: Logbook) -> Bool {
+  any largest: Int {
+    (every reading in counted { reading.moment.abs() <= largest }) and any tangent: F64 {
+      line.shows_tilt(tangent, largest, logbook.pendulums, logbook.tolerance)
+    }
+  }
+}
+
 pub fn obstacle(deck: Deck, logbook: Logbook) -> Obstacle? {
   claim if result is none { is_fully_inclined(deck, logbook) }
+  claim if result is none { is_consistent(logbook) }
 
   if not deck.is_as_started() { return :not_returned }
   if logbook.awaiting_repeat().first() is some(rejected) { return :not_repeated(rejected.step) }
@@ -99,6 +118,15 @@ fn is_tilted(reading: Reading, upright: Reading, side: Side, least_swing: Millim
 
 // Each pendulum has its own line, so one whose length is wrong still looks straight.
 fn pendulums_agree(counted: [Reading], logbook: Logbook) -> Bool {
+  claim if result { agree_at_furthest(Fit(counted), counted, logbook) }
+
   largest = counted.map(reading => reading.moment.abs()).max() else panic("she has been tilted")
-  fit.swing_together(Fit(counted).swings(largest), logbook.pendulums, logbook.tolerance)
+  line = Fit(counted)
+  spec tangent = fit.common_tilt(line.swings(largest), logbook.pendulums)
+  agree = fit.swing_together(line.swings(largest), logbook.pendulums, logbook.tolerance)
+  prove if agree {
+    line.shows_tilt(tangent, largest, logbook.pendulums, logbook.tolerance)
+  }
+
+  agree
 }

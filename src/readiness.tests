@@ -1,4 +1,6 @@
 import ./barge { after, calm, calm_result, inclined, prepared_lines, read, send, send_all }
+import ./logbook { Pendulum, Reason }
+import ./units { Metres, Position }
 
 test "there's no result at any point before the last reading" {
   var inclining = inclined(calm[..each(0..9)])
@@ -82,4 +84,91 @@ test "a pendulum of the wrong length holds up the result until it's corrected" {
   expect send(edit inclining, "FINISH").ends_with("check their lengths")
   send_all(edit inclining, ["PENDULUM aft 4"])
   expect send(edit inclining, "FINISH") == calm_result
+}
+
+// ## Against exact arithmetic
+
+// Each pendulum's mark is out by up to this many tenths of a millimetre. The tolerance is twenty.
+type Slip = Int where -26 <= it <= 26
+
+// The aft pendulum is said to be this many millimetres longer than it is.
+type LengthError = Int where -120 <= it <= 120
+
+type Reach = Int where 3 <= it <= 11
+type Place = Int where -11 <= it <= 11
+type Detours = List<(Place, Slip, Slip)> where it.size <= 5
+
+// Each metre that the weight goes swings the pendulums by 10 mm and 8 mm.
+fn reading_at(step: Int, place: Int, fore_slip: Int, aft_slip: Int) -> Reading {
+  Reading {
+    step,
+    arrangement: [Position(Metres(place))],
+    moment: place * 7_380_000,
+    marks: [Millimetres.units(100 * place + fore_slip), Millimetres.units(80 * place + aft_slip)],
+  }
+}
+
+// A least-squares line in whole numbers. At x metres, it's (level + rise * x) / scale tenths.
+data ExactLine { level: Int, rise: Int, scale: Int }
+
+fn exact_line(points: [(Int, Int)]) -> ExactLine {
+  (x, y) = (points.sum(point => point.0), points.sum(point => point.1))
+  (xx, xy) = (points.sum(point => point.0 * point.0), points.sum(point => point.0 * point.1))
+  ExactLine {
+    level: y * xx - x * xy,
+    rise: points.size * xy - x * y,
+    scale: points.size * xx - x * x,
+  }
+}
+
+test "there's a result just when exact sums put the readings on a line, and the pendulums agree" (
+  starboard: Reach,
+  port: Reach,
+  slips: [Slip; 4],
+  detours: Detours,
+  length_error: LengthError,
+) {
+  taken = [(Int(starboard), Int(slips[0]), Int(slips[1])), (-port, Int(slips[2]), Int(slips[3]))]
+    + detours.map(((place, fore, aft)) => (Int(place), Int(fore), Int(aft)))
+    + [(0, 0, 0)]
+  lengths = [5_000, 4_000 + length_error]
+
+  var deck = Deck(), logbook = Logbook()
+  deck.add("a", units.Load { mass: 7.38, lcg: 30, tcg: 0, vcg: 4 }, 24)
+  logbook.hang(Pendulum { name: "fore", length: Metres.units(lengths[0]) })
+  logbook.hang(Pendulum { name: "aft", length: Metres.units(lengths[1]) })
+
+  // A wild reading that was struck, and is repeated next, plays no part.
+  logbook.record(reading_at(1, starboard, 900, -700))
+  logbook.reject(1, Reason { cause: :struck, detail: "wild" })
+  for i, (place, fore, aft) in taken { logbook.record(reading_at(i + 2, place, fore, aft)) }
+
+  // These say how far the worst reading and the worst pendulum are beyond the tolerance.
+  points = [
+    taken.map(((place, slip, _)) => (place, 100 * place + slip)),
+    taken.map(((place, _, slip)) => (place, 80 * place + slip)),
+  ]
+  lines = points.map(marks => exact_line(marks))
+  (scale, squares) = (lines[0].scale, lengths.sum(length => length * length))
+  furthest = taken.map(((place, _, _)) => place.abs()).max() else panic("she was read")
+  weighted = lines[0].rise * lengths[0] + lines[1].rise * lengths[1]
+  var bend = Int.min_value(), discord = Int.min_value()
+  for i, line in lines {
+    for (x, y) in points[i] {
+      bend = max(bend, (y * scale - line.level - line.rise * x).abs() - 20 * scale)
+    }
+
+    off = furthest * (line.rise * squares - weighted * lengths[i]).abs()
+    discord = max(discord, off - 20 * scale * squares)
+  }
+
+  // Rounding decides what's exactly on the limit.
+  if bend == 0 or discord == 0 { return }
+  if bend > 0 {
+    expect obstacle(deck, logbook) == :not_straight
+  } else if discord > 0 {
+    expect obstacle(deck, logbook) == :pendulums_disagree
+  } else {
+    expect obstacle(deck, logbook) is none
+  }
 }
