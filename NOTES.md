@@ -12,7 +12,7 @@ None.
 6. Nothing that the server has confirmed is lost, and a result never changes once it's issued.
 7. Nobody sees or changes my test without its key.
 8. If I obey the prompts, a mooring that shortens only the outermost tilt to a side costs me repeats, and never a sound reading or my result. That's for a shortfall of five times the tolerance or more, with two or more weights a side, whose moments differ by up to a fifth.
-9. A reading that a gust spoils is rejected.
+9. If I obey the prompts, a reading that a gust spoils never counts toward my result. With two or more weights a side, it's rejected. With only one on a side, the readings may not yet show which is wrong, so it still counts and I get no result. Reading that tilt again gets it rejected, as soon as she has been read both ways. That's for one gust of five times the tolerance or more (six, if the other readings are out by up to half the tolerance), and weights whose moments differ by up to a fifth.
 
 ## Other rules
 - A suspect reading is more than the tolerance from the fitted line, on any pendulum's batten.

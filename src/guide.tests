@@ -4,17 +4,14 @@ import ./barge {
 }
 import ./units
 
-// Does as the guide says until it says to finish, and returns the moves that it asked for.
-// Each prompt for a reading is passed to `take_reading`, which returns the reply.
-fn obey_with(
-  edit inclining: Inclining,
-  take_reading: fn(edit Inclining, Str) -> Text,
-) -> List<Text> {
+// Does as the guide says while it names a move or a reading, and returns the moves that it asked
+// for. Each prompt for a reading is passed to `take_reading`, which returns the reply.
+fn follow(edit inclining: Inclining, take_reading: fn(edit Inclining, Str) -> Text) -> List<Text> {
   var moves = List<Text>()
   for _ in 0..100 {
     prompt = next_step(inclining)
     match prompt.words().list() {
-      ["MOVE", weight, from, to, ..] => {
+      ["MOVE", weight, from, to, ..] if from.to_float() is not none => {
         moves.push("{weight} {to}")
         send_all(edit inclining, ["MOVE {weight} {from} {to}"])
       }
@@ -24,6 +21,15 @@ fn obey_with(
     }
   }
 
+  moves
+}
+
+// Follows the guide, which has to end by saying to finish.
+fn obey_with(
+  edit inclining: Inclining,
+  take_reading: fn(edit Inclining, Str) -> Text,
+) -> List<Text> {
+  moves = follow(edit inclining, take_reading)
   expect next_step(inclining).starts_with("FINISH")
   moves
 }
@@ -139,7 +145,7 @@ type ToleranceMm = Int where 2 <= it <= 10
 // How much more than five times the tolerance a reading is spoiled by, in millimetres.
 type Excess = Int where 0 <= it <= 70
 
-fn begun_with(port: Stack, starboard: Stack, tolerance: ToleranceMm) -> Inclining {
+fn begun_with(port: [Kilograms], starboard: [Kilograms], tolerance: ToleranceMm) -> Inclining {
   var lines = prepared_lines.filter(line => not line.starts_with("WEIGHT"))
   for i, mass in port {
     lines.push("WEIGHT p{i} {units.Tonnes.units(mass)} 30 -5 4.5")
@@ -209,4 +215,124 @@ test "a gust costs the reading that it spoiled, and nothing else" (
   _ = obey(edit inclining, pushes)
   expect rejected_steps(inclining) == [inclining.logbook.readings[spoiled].step]
   expect (F64(inclining.finish().gm) - 2.5).abs() <= 0.002
+}
+
+test "a gust's reading is rejected even if the others are out by almost half the tolerance" (
+  port: Stack,
+  starboard: Stack,
+  tolerance: ToleranceMm,
+  excess: Excess,
+  when: u8,
+  seed: u64,
+) {
+  spoiled = Int(when) % (2 * (port.size + starboard.size) + 1)
+  gust = Gust { spoiled, push: each(-1, 1) * (6 * tolerance + excess), slip: 0.45 * F64(tolerance) }
+  var inclining = begun_with(port, starboard, tolerance), rng = random.new(seed)
+  _ = obey_with(edit inclining, (edit ship, _) => gust.read(edit ship, edit rng))
+  expect not inclining.logbook.readings[spoiled].counts()
+}
+
+// One reading, counted from 0, is pushed by some millimetres. Any may be misread by the slip.
+data Gust { spoiled: Int, push: Int, slip: F64 }
+
+fn Gust.read(self, edit ship: Inclining, edit rng: random.Rng) -> Text {
+  push = if ship.logbook.readings.size == @spoiled { @push } else { 0 }
+  read(edit ship, push, [@slip * F64(rng.between(-1, 1)), @slip * F64(rng.between(-1, 1))])
+}
+
+// ## One weight on a side
+
+fn follow_with_gust_at_first_tilt(edit inclining: Inclining, push: Int) {
+  _ = follow(edit inclining, (edit ship, _) => {
+    is_spoiled = ship.logbook.readings.size == 1
+    read(edit ship, if is_spoiled { push } else { 0 })
+  })
+}
+
+test "with one weight a side, a gust at a tilt holds up the result until that tilt is read again" {
+  var inclining = begun_with([7_380], [7_380], 2)
+  follow_with_gust_at_first_tilt(edit inclining, 20)
+  expect rejected_steps(inclining).is_empty()
+  expect send(edit inclining, "FINISH") == "ERR early the readings aren't on one line"
+
+  // However often the other tilt is read, that doesn't show which of the two is wrong.
+  send_all(edit inclining, ["MOVE s0 5 -5"])
+  for _ in 0..10 {
+    expect read(edit inclining).ends_with("too soon to tell which is wrong")
+  }
+
+  send_all(edit inclining, ["MOVE s0 -5 5"])
+  _ = read(edit inclining)
+  expect send(edit inclining, "FINISH") == "ERR early the readings aren't on one line"
+
+  send_all(edit inclining, ["MOVE p0 -5 5"])
+  expect read(edit inclining)
+    .ends_with("reading 3 is rejected; wind suspected: fore hung 20.0 mm to starboard of the line")
+  _ = obey(edit inclining, [])
+  expect rejected_steps(inclining) == [3]
+  expect inclining.finish().gm == 2.5
+}
+
+test "a gust that all but cancels the first tilt is rejected once she has been read to port too" {
+  var inclining = begun_with([7_380], [7_380], 2)
+  follow_with_gust_at_first_tilt(edit inclining, -90)
+  expect send(edit inclining, "FINISH").ends_with("to starboard of upright")
+
+  send_all(edit inclining, ["MOVE p0 -5 5"])
+  expect read(edit inclining).ends_with("too soon to tell which is wrong")
+  _ = obey(edit inclining, [])
+  expect rejected_steps(inclining) == [3]
+  expect inclining.finish().gm == 2.5
+}
+
+// With a wider tolerance, one weight may not tilt her far enough on the calmest day.
+type NarrowToleranceMm = Int where 2 <= it <= 5
+
+fn is_read_both_ways(inclining: Inclining) -> Bool {
+  Side.all.all(side => inclining.logbook.readings.any(taken => side.sign * taken.moment > 0))
+}
+
+fn arrange(edit inclining: Inclining, places: [units.Position]) {
+  for i, place in places {
+    weight = inclining.deck.weights[i]
+    if weight.at != place {
+      send_all(edit inclining, ["MOVE {weight.name} {weight.at} {place}"])
+    }
+  }
+}
+
+test "with one weight on a side, there's no result while a gust's reading counts" (
+  single: Kilograms,
+  others: Stack,
+  tolerance: NarrowToleranceMm,
+  excess: Excess,
+  when: u8,
+  seed: u64,
+) {
+  one: List<Kilograms> = [single]
+  (port, starboard) = each((one, copy others[..1]), (one, others), (others, one))
+  (times, slip) = each((5, 0.0), (6, 0.45 * F64(tolerance)))
+  spoiled = Int(when) % (2 * (port.size + starboard.size) + 1)
+  gust = Gust { spoiled, push: each(-1, 1) * (times * tolerance + excess), slip }
+
+  var inclining = begun_with(port, starboard, tolerance), rng = random.new(seed)
+  _ = follow(edit inclining, (edit ship, _) => gust.read(edit ship, edit rng))
+  if inclining.logbook.readings[spoiled].counts() {
+    expect rejected_steps(inclining).is_empty()
+    expect send(edit inclining, "FINISH").starts_with("ERR early")
+
+    arrange(edit inclining, copy inclining.logbook.readings[spoiled].arrangement)
+    _ = gust.read(edit inclining, edit rng)
+    expect inclining.logbook.readings[spoiled].counts() != is_read_both_ways(inclining)
+  }
+
+  _ = obey_with(edit inclining, (edit ship, _) => gust.read(edit ship, edit rng))
+  expect not inclining.logbook.readings[spoiled].counts()
+  gm = inclining.finish().gm
+
+  // Slips may cost a sound reading too, and make GM less exact.
+  if slip == 0.0 {
+    expect rejected_steps(inclining) == [inclining.logbook.readings[spoiled].step]
+    expect (F64(gm) - 2.5).abs() <= 0.002
+  }
 }
