@@ -8,7 +8,11 @@ import ./refusal { Refusal }
 // A test is stored under its key's hash, so that a copy of the data opens no test on the server.
 pub type TestId = [u8; 32]
 
-pub fn id_for(key: Str) -> TestId { sha256.sha256(key) }
+// The right to see and change one test. Other modules can only get one from that test's key, and
+// can't reach a test in any other way.
+pub type Access { pub readonly id: TestId }
+
+pub fn Access.new(key: Str) -> Access { Access { id: sha256.sha256(key) } }
 
 pub type State { tests: store.Table<TestId, Inclining> = store.Table() }
 
@@ -27,10 +31,14 @@ pub State is saved_state.Stored {
   }
 }
 
-pub fn State.add(edit self, id: TestId, inclining: Inclining) { @tests.insert(id, inclining) }
-
-pub fn State.find(self, id: TestId) -> Inclining {
-  @tests.get(id) else fail Refusal(:missing, "no test has that key")
+pub fn State.add(edit self, access: Access, inclining: Inclining) {
+  @tests.insert(access.id, inclining)
 }
 
-pub fn State.replace(edit self, id: TestId, take inclining: Inclining) { @tests.put(id, inclining) }
+pub fn State.find(self, access: Access) -> Inclining {
+  @tests.get(access.id) else fail Refusal(:missing, "no test has that key")
+}
+
+pub fn State.replace(edit self, access: Access, take inclining: Inclining) {
+  @tests.put(access.id, inclining)
+}

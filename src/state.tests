@@ -1,23 +1,23 @@
 // These tests break each rule in `State.rules` on purpose, which the commands never do.
 import ./barge { calm, inclined }
 
-fn is_allowed(earlier: Inclining, make_edit: fn(edit State, TestId)) -> Bool {
+fn is_allowed(earlier: Inclining, make_edit: fn(edit State, Access)) -> Bool {
   var before = State {}
-  before.add(id_for("key"), earlier)
+  before.add(Access("key"), earlier)
   var after = copy before, tx = saved_state.fake_tx("", Moment.epoch())
-  make_edit(edit after, id_for("key"))
+  make_edit(edit after, Access("key"))
   saved_state.run_rules(before, after, edit tx)
   tx.broken_rule is none
 }
 
 test "a test can't be removed" {
-  expect not is_allowed(Inclining("Tern"), (state, id) => state.tests.remove(id))
+  expect not is_allowed(Inclining("Tern"), (state, access) => state.tests.remove(access.id))
 }
 
 test "a test can be finished, and then can't be changed" {
   ready = inclined(calm)
   var finished = copy ready
   _ = finished.finish()
-  expect is_allowed(ready, (state, id) => state.replace(id, finished))
-  expect not is_allowed(finished, (state, id) => state.replace(id, ready))
+  expect is_allowed(ready, (state, access) => state.replace(access, finished))
+  expect not is_allowed(finished, (state, access) => state.replace(access, ready))
 }

@@ -5,13 +5,10 @@ import net
 import server/listener
 import server/rate
 import server/rules
-import ./commands
-import ./guide
-import ./inclining { Inclining }
 import ./protocol { Answer, Command, Request }
 import ./refusal { Refusal }
-import ./report
-import ./state { database, TestId }
+import ./replies
+import ./state { Access, database }
 import ./units { Label }
 
 const max_line_size = 1_024
@@ -24,7 +21,7 @@ pub const options: listener.Options = listener.Options {
   shutdown_timeout: 4s,
 }
 
-type Session { source: u64, opened: TestId? = none }
+type Session { source: u64, opened: Access? = none }
 
 // A reply, and what the connection does after it.
 type Turn = go_on(Text) | hang_up(Text)
@@ -75,12 +72,9 @@ fn Session.run(edit self, request: Request) -> Turn {
   answer = match request {
     :new(ship) => @start(ship)
     :open(key) => @open(key)
-    :command(command) => apply(@open_id(), command)
-    :deck => Answer { summary: "test weights", details: report.weights(@open_test().deck) }
-    :report => {
-      inclining = @open_test()
-      Answer { summary: "inclining test of {inclining.ship}", details: report.lines(inclining) }
-    }
+    :command(command) => apply(@access(), command)
+    :deck => replies.show(database.state(), @access(), :deck)
+    :report => replies.show(database.state(), @access(), :report)
     :blank => Answer("ready")
     :help => Answer { summary: "commands", details: protocol.help() }
     :quit => return :hang_up("")
@@ -95,36 +89,25 @@ fn Session.start(edit self, ship: Label) -> Answer {
   }
 
   key = codec.hex(Random.bytes(16))
-  id = state.id_for(key)
-  database.change(rules.no_caller(), (saved, _) => saved.add(id, Inclining(ship)))
-  @opened = id
-  Answer("{key} is the key to the test of {ship}; keep it")
+  answer = database.change(rules.no_caller(), (saved, _) => replies.start(edit saved, key, ship))
+  @opened = Access(key)
+  answer
 }
 
 fn Session.open(edit self, key: Str) -> Answer {
-  id = state.id_for(key)
-  inclining = database.state().find(id)
-  @opened = id
-  Answer("opened the test of {inclining.ship}")
+  access = Access(key)
+  answer = replies.show(database.state(), access, :opening)
+  @opened = access
+  answer
 }
 
-fn Session.open_id(self) -> TestId {
+fn Session.access(self) -> Access {
   @opened else fail Refusal(:early, "start a NEW test or OPEN one first")
 }
 
-fn Session.open_test(self) -> Inclining { database.state().find(@open_id()) }
-
 // The test is read and replaced in one change, so a command sees all that others did before it.
-fn apply(id: TestId, command: Command) -> Answer {
-  database.change(rules.no_caller(), (saved, _) => {
-    var inclining = saved.find(id)
-    answer = commands.run(edit inclining, command)
-    saved.replace(id, inclining)
-    answer
-  })
+fn apply(access: Access, command: Command) -> Answer {
+  database.change(rules.no_caller(), (saved, _) => replies.apply(edit saved, access, command))
 }
 
-fn Session.prompt(self) -> Text {
-  id = @opened else return guide.no_test_open
-  guide.next_step(database.state().find(id) catch _ { panic("a test is never removed") })
-}
+fn Session.prompt(self) -> Text { replies.prompt(database.state(), @opened) }

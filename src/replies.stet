@@ -1,0 +1,41 @@
+// Everything that the dialogue does with the stored tests. These functions use no network or disk,
+// and each is given access to just one test.
+import ./commands
+import ./guide
+import ./inclining { Inclining }
+import ./protocol { Answer, Command }
+import ./report
+import ./state { Access, State }
+import ./units { Label }
+
+pub fn start(edit saved: State, key: Str, ship: Label) -> Answer {
+  saved.add(Access(key), Inclining(ship))
+  Answer("{key} is the key to the test of {ship}; keep it")
+}
+
+pub fn apply(edit saved: State, access: Access, command: Command) -> Answer {
+  var inclining = saved.find(access)
+  answer = commands.run(edit inclining, command)
+  saved.replace(access, inclining)
+  answer
+}
+
+// The ways to look at a test without changing it.
+pub type View = opening | deck | report
+
+pub fn show(saved: State, access: Access, view: View) -> Answer {
+  inclining = saved.find(access)
+  match view {
+    :opening => Answer("opened the test of {inclining.ship}")
+    :deck => Answer { summary: "test weights", details: report.weights(inclining.deck) }
+    :report => Answer {
+      summary: "inclining test of {inclining.ship}",
+      details: report.lines(inclining),
+    }
+  }
+}
+
+pub fn prompt(saved: State, opened: Access?) -> Text {
+  access = opened else return guide.no_test_open
+  guide.next_step(saved.find(access) catch _ { panic("a test is never removed") })
+}
