@@ -31,6 +31,8 @@ pub State is saved_state.Stored {
   }
 }
 
+pub spec fn State.stored(self, id: TestId) -> Inclining? { @tests.row(id) }
+
 pub fn State.add(edit self, access: Access, inclining: Inclining) {
   @tests.insert(access.id, inclining)
 }

@@ -69,6 +69,16 @@ fn Session.respond(edit self, line: [u8]) -> Turn {
 }
 
 fn Session.run(edit self, request: Request) -> Turn {
+  // A connection acts only on the test that it has open, or on the one whose key it has just given.
+  claim before replies.apply(_, access, _) { some(access) == old @opened }
+  claim before replies.show(_, access, _) {
+    if request is :open(key) { access == Access(key) } else { some(access) == old @opened }
+  }
+
+  claim @opened == old @opened
+    or (request is :open(key) and @opened == some(Access(key)))
+    or any replies.start(_, fresh, _) returned _ { @opened == some(Access(fresh)) }
+
   answer = match request {
     :new(ship) => @start(ship)
     :open(key) => @open(key)
@@ -84,6 +94,11 @@ fn Session.run(edit self, request: Request) -> Turn {
 }
 
 fn Session.start(edit self, ship: Label) -> Answer {
+  // A key can't be guessed.
+  claim before replies.start(_, key, _) {
+    any Random.bytes(size) returned drawn { size >= 16 and key == codec.hex(drawn) }
+  }
+
   if not rate.spend(new_tests, "{@source}", 1) {
     fail Refusal(:full, "an address may start {new_tests.n} tests in a day")
   }
