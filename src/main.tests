@@ -2,6 +2,10 @@
 import tasks
 import server/scenarios { checkpoint, power_loss, send_sigterm, set_disk_fault, start, write_bytes }
 import ./barge { calm_result, prepared_lines }
+import ./guide
+import ./inclining { Inclining }
+import ./protocol { Answer }
+import ./report
 
 with scenarios
 
@@ -182,5 +186,117 @@ test "a result, and the reading that was rejected on the way, outlast a power fa
     start([])
     join_test("bo", key)
     expect exchange("bo", "REPORT") == report
+  })
+}
+
+test "a key is written to neither the disk nor the log" {
+  with_server(() => {
+    since = checkpoint()
+    key = start_test("ann", "MV Petrel")
+    join_test("bo", key)
+    set_disk_fault(:full)
+    expect send("bo", "HULL 60 12 1.025").starts_with("ERR down")
+
+    expect scenarios.count_writes_containing("MV Petrel") > 0 and since.was_logged("can't save")
+    expect scenarios.count_writes_containing(key) == 0 and not since.was_logged(key)
+  })
+}
+
+// ## Against tests that are kept apart
+
+type Person = ann | bo | cy
+
+table Line | text: Str {
+  out      | "MOVE a -5 5"
+  back     | "MOVE a 5 -5"
+  read_2   | "READ 2 500 300"
+  read_3   | "READ 3 600 380"
+  strike   | "STRIKE 1 a tug went by"
+  hull     | "HULL 61 13 1.025"
+  item     | "REMOVE ladder 0.1 3 0 4"
+  finish   | "FINISH"
+}
+
+type Request = new | open(u8) | open_near_miss(u8) | command(Line) | deck | report
+type Event = request(Person, Request) | power_loss
+type Events = List<Event> where it.size <= 24
+
+// Each test is a value of its own, so a reply that's worked out from one can't depend on another.
+data Kept { key: Text, inclining: Inclining }
+data Model { tests: List<Kept>, opened: [Int?; 3] }
+
+// Sends the request, and expects just the reply that the person's own test gives.
+fn Model.ask(edit self, person: Person, request: Request) {
+  who = Int(person)
+  (reply, expected) = match request {
+    :new => {
+      ship = "Hull {@tests.size}"
+      started = exchange(person.name, "NEW {ship}")
+      key = started.words().get(1) else panic("no key")
+      expect key.size == 32 and @tests.all(kept => kept.key != key)
+      @opened[who] = @tests.size
+      @tests.push(Kept { key, inclining: Inclining(ship) })
+      (started, "OK {key} is the key to the test of {ship}; keep it\n")
+    }
+    :open(which) => {
+      index = Int(which) % @tests.size
+      @opened[who] = index
+      kept = @tests[index]
+      (exchange(person.name, "OPEN {kept.key}"), "OK opened the test of {kept.inclining.ship}\n")
+    }
+    :open_near_miss(which) => {
+      key = @tests[Int(which) % @tests.size].key
+      @opened[who] = none
+      wrong = key[..31] + if key.ends_with("0") { "1" } else { "0" }
+      (exchange(person.name, "OPEN {wrong}"), "ERR missing no test has that key\n")
+    }
+    :command(line) => (exchange(person.name, line.text), @reply_to(who, line.text))
+    :deck => (exchange(person.name, "DECK"), @reply_to(who, "DECK"))
+    :report => (exchange(person.name, "REPORT"), @reply_to(who, "REPORT"))
+  }
+
+  prompt = @opened[who].map(index => guide.next_step(@tests[index].inclining))
+  expect reply == "{expected}NEXT {prompt else guide.no_test_open}\n"
+}
+
+fn Model.reply_to(edit self, who: Int, line: Str) -> Text {
+  index = @opened[who] else return "ERR early start a NEW test or OPEN one first\n"
+  edit own = @tests[index].inclining
+  match line {
+    "DECK" => protocol.ok(Answer { summary: "test weights", details: report.weights(own.deck) })
+    "REPORT" =>
+      protocol.ok(Answer { summary: "inclining test of {own.ship}", details: report.lines(own) })
+    else => barge.send(edit own, line) + "\n"
+  }
+}
+
+test "whatever the others do, each person gets the replies that their own test gives" (
+  events: Events,
+) {
+  with_server(() => {
+    begun = barge.after(prepared_lines + ["BEGIN", "READ 1 500 300"])
+    tests = ["ann", "bo"].map(owner => Kept { key: begin_test(owner), inclining: begun })
+    var model = Model { tests, opened: [0, 1, none] }
+    connect("cy")
+
+    for event in events {
+      match event {
+        :request(person, request) => model.ask(person, request)
+        :power_loss => {
+          power_loss()
+          start([])
+          model.opened = [none, none, none]
+          for person in Person.all {
+            scenarios.close(person.name)
+            connect(person.name)
+          }
+        }
+      }
+    }
+
+    for index in 0..model.tests.size {
+      model.ask(:cy, :open(u8(index)))
+      model.ask(:cy, :report)
+    }
   })
 }
