@@ -1,12 +1,15 @@
 // Carries out a command on a draft of one test. The draft is discarded if the command is refused.
 import ./fit
-import ./inclining { Inclining }
+import ./inclining { Inclining, may_become }
 import ./logbook { Logbook }
 import ./protocol { Answer, Command }
 import ./report
 import ./units { to_tonne_metres }
 
 pub fn run(edit inclining: Inclining, command: Command) -> Answer {
+  claim may_become(old inclining, inclining)
+  claim if succeeds { old inclining.stage is not :finished(_) }
+
   match command {
     :hull(particulars) => {
       inclining.hull_to_edit().set_particulars(particulars)

@@ -20,33 +20,42 @@ pub type Inclining {
   pub readonly deck: Deck = Deck(),
   pub readonly logbook: Logbook = Logbook(),
 }
+  claim every method except [hull_to_edit, survey_to_edit] { may_become(old self, self) }
+
+// What one command may do to a test. State.rules has this proved of every change that's saved.
+pub spec fn may_become(before: Inclining, after: Inclining) -> Bool {
   // There's no way back from BEGIN, which fixes the tolerance and the number of pendulums.
-  claim every method except [hull_to_edit, survey_to_edit] {
-    old @stage is :preparing
-      or (@stage is not :preparing
-        and @logbook.tolerance == old @logbook.tolerance
-        and @logbook.pendulums.size == old @logbook.pendulums.size)
-  }
+  stays_begun = before.stage is :preparing
+    or (after.stage is not :preparing
+      and after.logbook.tolerance == before.logbook.tolerance
+      and after.logbook.pendulums.size == before.logbook.pendulums.size)
+
   // Once the moves have begun, a weight goes nowhere except by a move from where it stands.
-  claim every method except [hull_to_edit, survey_to_edit] {
-    old @stage is :preparing
-      or @deck == old @deck
-      or (@deck.moves.last() is some(move) and deck.is_one_move(old @deck, @deck, move))
-  }
+  moves_from_its_place = before.stage is :preparing
+    or after.deck == before.deck
+    or (after.deck.moves.last() is some(move) and deck.is_one_move(before.deck, after.deck, move))
+
   // No reading is erased or altered, and no rejection is undone or reworded.
-  claim every method except [hull_to_edit, survey_to_edit] {
-    keeps_readings(old @logbook.readings, @logbook.readings)
+  keeps_record = keeps_readings(before.logbook.readings, after.logbook.readings)
+
+  result_is_earned_and_final = if before.stage is :finished(_) {
+    identical(after, before)
+  } else {
+    after.stage is not :finished(_) or has_earned_result(after)
   }
-  // A result comes only once she has been tilted both ways and returned, every repeat is in, and
-  // the readings that count agree.
-  claim every method except [hull_to_edit, survey_to_edit] {
-    if old @stage is :finished(_) {
-      identical(self, old self)
-    } else {
-      @stage is not :finished(_)
-        or (readiness.is_fully_inclined(@deck, @logbook) and readiness.is_consistent(@logbook))
-    }
-  }
+
+  stays_begun and moves_from_its_place and keeps_record and result_is_earned_and_final
+}
+
+// She has been tilted both ways and returned, every repeat is in, the readings that count agree,
+// and the empty ship follows from her own survey and weights.
+spec fn has_earned_result(tested: Inclining) -> Bool {
+  test_weights = tested.deck.weights.map(weight => weight.start)
+  readiness.is_fully_inclined(tested.deck, tested.logbook)
+    and readiness.is_consistent(tested.logbook)
+    and tested.stage is :finished(issued)
+    and tested.survey.is_empty_ship(issued.empty, issued.tested, test_weights)
+}
 
 pub Inclining is store.Row
 

@@ -2,7 +2,7 @@
 import sha256
 import server/saved_state
 import server/store
-import ./inclining { Inclining }
+import ./inclining { Inclining, may_become }
 import ./refusal { Refusal }
 
 // A test is stored under its key's hash, so that a copy of the data opens no test on the server.
@@ -24,10 +24,23 @@ pub State is saved_state.Stored {
   // This runs after every change, and nothing is saved if a rule is broken.
   fn rules(before: State, after: State, edit tx: saved_state.Tx) {
     are_kept = after.tests.all_changes(before.tests, (_, _, now) => now is not none)
-    tx.guard_rule("a test is never removed", are_kept)
+    kept_are_kept = tx.keeps_rule("a test is never removed", are_kept)
+    proved require kept_are_kept
 
     are_final = after.tests.all_old_rows(before.tests, earlier => earlier.stage is not :finished(_))
-    tx.guard_rule("a finished test never changes", are_final)
+    kept_are_final = tx.keeps_rule("a finished test never changes", are_final)
+    proved require kept_are_final
+
+    // This one is proved, and never runs. Only the tests that break a rule on purpose skip it.
+    if not tx.skips_proof {
+      proved require every id: TestId {
+        match (before.stored(id), after.stored(id)) {
+          (some(earlier), some(now)) => identical(earlier, now) or may_become(earlier, now)
+          (none, some(now)) => now.stage is :preparing and now.logbook.readings.is_empty()
+          (earlier, none) => earlier is none
+        }
+      }
+    }
   }
 }
 
