@@ -1,4 +1,5 @@
 // Carries out a command on a draft of one test. The draft is discarded if the command is refused.
+import ./deck
 import ./fit
 import ./inclining { Inclining, may_become }
 import ./logbook { Logbook }
@@ -9,6 +10,15 @@ import ./units { to_tonne_metres }
 pub fn run(edit inclining: Inclining, command: Command) -> Answer {
   claim may_become(old inclining, inclining)
   claim if succeeds { old inclining.stage is not :finished(_) }
+
+  // The move on record is the one that was asked for, and no other command records one.
+  claim if succeeds and command is :move(weight, from, to) {
+    inclining.deck.moves.last() is some(move)
+      and (move.weight, move.from, move.to) == (weight, from, to)
+      and deck.is_one_move(old inclining.deck, inclining.deck, move)
+  } else {
+    inclining.deck.moves == old inclining.deck.moves
+  }
 
   match command {
     :hull(particulars) => {
