@@ -21,7 +21,7 @@ None.
 - There are no accounts. Whoever has a test's key may do anything with that test.
 - BEGIN needs a table that covers her draft, a complete survey, a weight and a pendulum. The table is never extrapolated, and its displacement has to rise with draft.
 - BEGIN fixes the weights, the tolerance and the set of pendulums. The hull, the table, the drafts, the survey and the pendulums' lengths can be corrected until FINISH.
-- A weight has to stay within the hull's breadth. The pendulums have to be read before the first move, and after the last.
+- A weight has to stay within the hull's breadth, so a HULL is refused if it's too narrow for where a weight stands or started. The pendulums have to be read before the first move, and after the last.
 - Every counted reading is judged again after each READ or STRIKE, so one that passed at first may be rejected later. A rejection is never undone.
 - Any later counted reading with every weight in the same place is a repeat, even if it was taken before the rejection.
 - There's no result while the counted readings are off their line, or while one tilt can't explain every pendulum's swing at the largest moment, to within the tolerance.

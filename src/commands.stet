@@ -22,7 +22,7 @@ pub fn run(edit inclining: Inclining, command: Command) -> Answer {
 
   match command {
     :hull(particulars) => {
-      inclining.hull_to_edit().set_particulars(particulars)
+      inclining.set_particulars(particulars)
       Answer("the hull is {particulars.length} m by {particulars.breadth} m")
     }
     :row(row) => {

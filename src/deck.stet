@@ -78,6 +78,14 @@ fn Deck.index_of(self, name: Name) -> Size {
     else fail Refusal(:missing, "there's no weight called {name}")
 }
 
+// A weight has to be able to go home, so its starting place counts too.
+pub fn Deck.check_fits(self, breadth: Length) {
+  for weight in @weights {
+    check_on_deck(weight.at, breadth)
+    check_on_deck(weight.start.tcg, breadth)
+  }
+}
+
 fn check_on_deck(position: Position, breadth: Length) {
   if 2 * position.units.abs() > breadth.units {
     fail Refusal(:implausible, "{position} m is over the side of a hull that's {breadth} m wide")

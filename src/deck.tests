@@ -1,4 +1,4 @@
-import ./barge { after, prepared_lines, send }
+import ./barge { after, prepared_lines, send, send_all }
 
 test "a weight moves only from where it stands" {
   var inclining = after(prepared_lines + ["BEGIN", "READ 1 500 300"])
@@ -25,4 +25,18 @@ test "weights are told apart by name, and start on the deck" {
   expect send(edit inclining, "WEIGHT e 1 30 7 4").starts_with("ERR implausible")
   expect send(edit inclining, "DROP WEIGHT b") == "OK dropped the weight b"
   expect inclining.deck.arrangement() == [-5, 5, 5]
+}
+
+test "a correction to the hull can't leave a weight over the side, or with no way home" {
+  var inclining = after(prepared_lines)
+  refusal = "ERR implausible -5.000 m is over the side of a hull that's 9.999 m wide"
+  expect send(edit inclining, "HULL 60 9.999 1.025") == refusal
+
+  send_all(edit inclining, ["BEGIN", "READ 1 500 300", "MOVE a -5 6"])
+  expect send(edit inclining, "HULL 60 11 1.025")
+    == "ERR implausible 6.000 m is over the side of a hull that's 11.000 m wide"
+
+  send_all(edit inclining, ["MOVE a 6 0", "MOVE b -5 0", "MOVE c 5 0", "MOVE d 5 0"])
+  expect send(edit inclining, "HULL 60 9.999 1.025") == refusal
+  send_all(edit inclining, ["HULL 60 10 1.025", "MOVE a 0 -5"])
 }

@@ -1,7 +1,7 @@
 // One ship's inclining test, and the order in which its parts may be done.
 import server/store
 import ./deck { Deck, Move }
-import ./hull { Hull }
+import ./hull { Hull, Particulars }
 import ./logbook { keeps_readings, Logbook, Pendulum, Reading, Reason }
 import ./outcome { Outcome }
 import ./readiness
@@ -35,6 +35,9 @@ pub spec fn may_become(before: Inclining, after: Inclining) -> Bool {
     or after.deck == before.deck
     or (after.deck.moves.last() is some(move) and deck.is_one_move(before.deck, after.deck, move))
 
+  // No weight is put over the side, by a move or by a correction to the hull.
+  stays_aboard = not has_weights_aboard(before) or has_weights_aboard(after)
+
   // No reading is erased or altered, and no rejection is undone or reworded.
   keeps_record = keeps_readings(before.logbook.readings, after.logbook.readings)
 
@@ -44,7 +47,19 @@ pub spec fn may_become(before: Inclining, after: Inclining) -> Bool {
     after.stage is not :finished(_) or has_earned_result(after)
   }
 
-  stays_begun and moves_from_its_place and keeps_record and result_is_earned_and_final
+  stays_begun
+    and moves_from_its_place
+    and stays_aboard
+    and keeps_record
+    and result_is_earned_and_final
+}
+
+spec fn has_weights_aboard(inclining: Inclining) -> Bool {
+  every weight in inclining.deck.weights {
+    inclining.hull.particulars is some(given)
+      and 2 * weight.at.units.abs() <= given.breadth.units
+      and 2 * weight.start.tcg.units.abs() <= given.breadth.units
+  }
 }
 
 // She has been tilted both ways and returned, every repeat is in, the readings that count agree,
@@ -89,6 +104,12 @@ pub fn Inclining.hull_to_edit(edit self) -> edit Hull fails Refusal {
 pub fn Inclining.survey_to_edit(edit self) -> edit Survey fails Refusal {
   @check_unfinished()
   @survey
+}
+
+pub fn Inclining.set_particulars(edit self, particulars: Particulars) {
+  @check_unfinished()
+  @deck.check_fits(particulars.breadth)
+  @hull.set_particulars(particulars)
 }
 
 pub fn Inclining.add_weight(edit self, name: Name, start: Load) {

@@ -36,7 +36,9 @@ pub State is saved_state.Stored {
       proved require every id: TestId {
         match (before.stored(id), after.stored(id)) {
           (some(earlier), some(now)) => identical(earlier, now) or may_become(earlier, now)
-          (none, some(now)) => now.stage is :preparing and now.logbook.readings.is_empty()
+          (none, some(now)) => now.stage is :preparing
+            and now.deck.weights.is_empty()
+            and now.logbook.readings.is_empty()
           (earlier, none) => earlier is none
         }
       }
