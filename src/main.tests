@@ -159,6 +159,73 @@ test "whatever fails, a confirmed move is kept, and sending a move again never m
   })
 }
 
+test "whatever fails, a reading, a strike or a result is saved whole, and kept once it's confirmed" {
+  set_time_limit(120s)
+  (rest, line) = each(
+    (0, "READ 7 400 220"),  // This gets reading 6 rejected.
+    (0, "STRIKE 6 a tug went by"),
+    (3, "FINISH"),
+  )
+  so_far: List<Text> = [
+    "MOVE a -5 5", "READ 3 600 380", "MOVE a 5 -5", "MOVE c 5 -5", "READ 6 420 236",
+  ]
+  to_the_end: List<Text> = ["READ 7 400 220", "MOVE c -5 5", "READ 9 500 300"]
+  played = so_far + copy to_the_end[..rest]
+  without = barge.after(prepared_lines + ["BEGIN", "READ 1 500 300"] + played)
+  var with_it = copy without
+  barge.send_all(edit with_it, [line])
+
+  with_server(() => {
+    key = begin_test("ann")
+    for earlier in played { expect send("ann", earlier).starts_with("OK") }
+    reply = simulate(() => send("ann", line))
+    power_loss()
+    start([])
+
+    join_test("bo", key)
+    found = exchange("bo", "REPORT").cut_text("NEXT ").0
+    expect found == report_of(with_it)
+      or (found == report_of(without) and not reply.starts_with("OK"))
+  })
+}
+
+fn report_of(inclining: Inclining) -> Text {
+  protocol.ok(Answer {
+    summary: "inclining test of {inclining.ship}",
+    details: report.lines(inclining),
+  })
+}
+
+test "whatever fails, a key that was given out opens its test" {
+  with_server(() => {
+    connect("ann")
+    reply = simulate(() => send("ann", "NEW Tern"))
+    power_loss()
+    start([])
+    if reply.words().list() is ["OK", key, ..] { join_test("bo", key) }
+  })
+}
+
+test "when a result and a STRIKE race, the result never rests on the struck reading" {
+  with_server(() => {
+    join_test("bo", begin_test("ann"))
+    for line in [
+      "MOVE a -5 5", "READ 3 600 380", "MOVE a 5 -5", "MOVE c 5 -5", "READ 6 400 220",
+      "MOVE c -5 5", "READ 8 500 300",
+    ] {
+      expect send("ann", line).starts_with("OK")
+    }
+
+    (finish, strike) = simulate(
+      only: [],
+      () => tasks.all(() => send("ann", "FINISH"), () => send("bo", "STRIKE 3 gust")),
+    )
+    was_finished_first = finish == calm_result and strike.starts_with("ERR late")
+    was_struck_first = finish.starts_with("ERR early") and strike == "OK reading 3 is struck"
+    expect was_finished_first or was_struck_first
+  })
+}
+
 test "there's no report without a key, and a blank line just repeats the prompt" {
   with_server(() => {
     _ = begin_test("ann")
@@ -264,8 +331,7 @@ fn Model.reply_to(edit self, who: Int, line: Str) -> Text {
   edit own = @tests[index].inclining
   match line {
     "DECK" => protocol.ok(Answer { summary: "test weights", details: report.weights(own.deck) })
-    "REPORT" =>
-      protocol.ok(Answer { summary: "inclining test of {own.ship}", details: report.lines(own) })
+    "REPORT" => report_of(own)
     else => barge.send(edit own, line) + "\n"
   }
 }
