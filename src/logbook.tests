@@ -35,3 +35,10 @@ test "only a later reading with every weight in the same place is a repeat" {
   send_all(edit inclining, ["STRIKE 8 another gust"])
   expect inclining.logbook.awaiting_repeat().map(reading => reading.step) == [2, 8]
 }
+
+test "a pendulum that's taken down before BEGIN isn't read" {
+  var inclining = after(prepared_lines + ["DROP PENDULUM Fore"])
+  expect send(edit inclining, "DROP PENDULUM fore") == "ERR missing there's no pendulum called fore"
+  send_all(edit inclining, ["BEGIN"])
+  expect send(edit inclining, "READ 1 500 300") == "ERR usage write READ 1 <aft>"
+}

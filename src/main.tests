@@ -70,6 +70,16 @@ test "a line that's too long ends the connection" {
   })
 }
 
+test "a connection may be idle for two hours, and no longer" {
+  with_server(() => {
+    _ = start_test("ann", "Tern")
+    scenarios.wait(119m)
+    expect send("ann", "DECK") == "OK test weights"
+    scenarios.wait(121m)
+    expect write_bytes("ann", "", 1s).bytes() == "BYE the line was idle for too long\n"
+  })
+}
+
 test "one address can't start tests without end" {
   with_server(() => {
     connect("ann")

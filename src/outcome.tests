@@ -20,6 +20,24 @@ test "free surfaces, trim and list all go into the center of gravity" {
   expect found.empty == Load { mass: 1400, lcg: 29.998, tcg: -0.023, vcg: 4.474 }
 }
 
+test "figures that lead to no ship get no result, and can still be corrected" {
+  var inclining = inclined(calm)
+  send_all(edit inclining, ["REMOVE ballast 1500 30 0 1"])
+  expect send(edit inclining, "FINISH")
+    == "ERR implausible the survey leaves an empty ship of -60.000 t"
+
+  send_all(edit inclining, [
+    "DROP ITEM ballast",
+    "TANK t 1 1 1 1 1000000",
+    "TANK u 1 1 1 1 1000000",
+  ])
+  expect send(edit inclining, "FINISH")
+    .starts_with("ERR implausible these figures lead to 1355.014 m")
+
+  send_all(edit inclining, ["DROP ITEM t", "DROP ITEM u"])
+  expect send(edit inclining, "FINISH") == calm_result
+}
+
 test "nothing changes once the result is issued" {
   var inclining = inclined(calm)
   _ = inclining.finish()
