@@ -1,5 +1,5 @@
 // Everything that the dialogue does with the stored tests. These functions use no network or disk,
-// and each is given access to just one test.
+// so that privacy.stet can prove that each keeps to one test. Give a new one a case there.
 import ./commands
 import ./guide
 import ./inclining { Inclining }
@@ -24,6 +24,12 @@ pub fn apply(edit saved: State, access: Access, command: Command) -> Answer {
 pub type View = opening | deck | report
 
 pub fn show(saved: State, access: Access, view: View) -> Answer {
+  // A key always opens its test, and the report that it gets has every reason that's stored.
+  claim succeeds == (saved.stored(access.id) is not none)
+  claim if succeeds and view is :report and saved.stored(access.id) is some(stored) {
+    report.gives_every_reason(result.details, stored.logbook)
+  }
+
   inclining = saved.find(access)
   match view {
     :opening => Answer("opened the test of {inclining.ship}")
