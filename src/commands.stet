@@ -2,7 +2,7 @@
 import ./deck
 import ./fit
 import ./inclining { Inclining, may_become }
-import ./logbook { Logbook }
+import ./logbook { Logbook, Reason }
 import ./protocol { Answer, Command }
 import ./report
 import ./units { to_tonne_metres }
@@ -18,6 +18,19 @@ pub fn run(edit inclining: Inclining, command: Command) -> Answer {
       and deck.is_one_move(old inclining.deck, inclining.deck, move)
   } else {
     inclining.deck.moves == old inclining.deck.moves
+  }
+
+  // A reading has the marks that were sent, and a struck one has the remark.
+  claim if succeeds and command is :read(_, marks) {
+    inclining.logbook.readings.get(old inclining.logbook.readings.size) is some(taken)
+      and taken.marks == marks
+      and taken.arrangement == inclining.deck.weights.map(weight => weight.at)
+  }
+
+  claim if succeeds and command is :strike(step, remark) {
+    any struck in inclining.logbook.readings {
+      struck.step == step and struck.rejection == some(Reason { cause: :struck, detail: remark })
+    }
   }
 
   match command {

@@ -27,6 +27,9 @@ type Session { source: u64, opened: Access? = none }
 type Turn = go_on(Text) | hang_up(Text)
 
 pub fn handle_connection(edit connection: listener.Connection) {
+  // The claims on Session.run say which keys a connection uses, so it can't get access elsewhere.
+  claim never uses Access.new except [Session.run]
+
   var session = Session { source: connection.source() }
   var turn = Turn.go_on("OK inclining test server; HELP lists the commands\n")
   loop {
@@ -125,4 +128,8 @@ fn apply(access: Access, command: Command) -> Answer {
   database.change(rules.no_caller(), (saved, _) => replies.apply(edit saved, access, command))
 }
 
-fn Session.prompt(self) -> Text { replies.prompt(database.state(), @opened) }
+fn Session.prompt(self) -> Text {
+  claim before replies.prompt(_, opened) { opened == @opened }
+
+  replies.prompt(database.state(), @opened)
+}
