@@ -154,3 +154,22 @@ test "a gust that spoils the first reading is still blamed on the wind" {
   expect rejections(inclining) == [(1, :wind)]
   expect send(edit inclining, "FINISH") == lighter_result
 }
+
+// Each mark is within 0.9 mm of where its pendulum hung.
+test "a mooring that holds back both pendulums isn't blamed on one of them" {
+  var inclining = example_with_b("7.011")
+  send_all(edit inclining, [
+    "READ 1 499.1 300.9",
+    "MOVE a -5 5",
+    "READ 3 600.9 379.1",
+    "MOVE b -5 5",
+    "READ 5 674.1 440.9",
+    "MOVE a 5 -5",
+    "READ 7 595.9 375.1",
+    "MOVE b 5 -5",
+    "READ 9 499.1 300.9",
+    "MOVE c 5 -5",
+    "READ 11 399.1 220.9",
+  ])
+  expect rejections(inclining) == [(5, :mooring)]
+}
