@@ -336,3 +336,56 @@ test "with one weight on a side, there's no result while a gust's reading counts
     expect (F64(gm) - 2.5).abs() <= 0.002
   }
 }
+
+// ## Marks that lean
+
+// Beyond some moment one pendulum is misread to starboard and the other to port, and before it the
+// other way about. Slips that lean like this turn the lines much further than random ones do.
+data Lean { slip: F64, pivot: Int }
+
+// The pivot is this many half weights to starboard.
+type HalfWeights = Int where -4 <= it <= 4
+
+fn Lean.new(slip: F64, halves: HalfWeights) -> Lean {
+  Lean { slip, pivot: halves * 33 * units.tonne_metre }
+}
+
+fn Lean.slips(self, ship: Inclining) -> [F64; 2] {
+  if ship.deck.moment() > @pivot { [@slip, -@slip] } else { [-@slip, @slip] }
+}
+
+test "what pushes the whole ship is never blamed on a pendulum" (
+  port: Stack,
+  starboard: Stack,
+  tolerance: ToleranceMm,
+  excess: Excess,
+  when: u8,
+  pivot: HalfWeights,
+) {
+  lean = Lean(each(-0.45, 0.45) * F64(tolerance), pivot)
+  spoiled = Int(when) % (2 * (port.size + starboard.size) + 1)
+  push = each(-1, 1) * (6 * tolerance + excess)
+
+  var inclining = begun_with(port, starboard, tolerance)
+  _ = follow(edit inclining, (edit ship, _) => {
+    [fore, aft] = lean.slips(ship)
+    if ship.logbook.readings.size == spoiled {
+      read(edit ship, push, [-fore, -aft])
+    } else {
+      read(edit ship, 0, [fore, aft])
+    }
+  })
+
+  expect inclining.logbook.readings[spoiled].rejection?.cause is some(:wind | :mooring)
+}
+
+test "a repeat that's rejected too gets the moorings checked, whatever was blamed" {
+  (push, slips) = each((-20, [0.0, 0.0]), (20, [0.0, 0.0]), (0, [-20.0, 0.0]))
+  var inclining = inclined(calm[..4])
+  send_all(edit inclining, ["MOVE a -5 5"])
+  for _ in 0..2 {
+    expect read(edit inclining, push, slips).contains("is rejected")
+  }
+
+  expect next_step(inclining).contains("the moorings")
+}
