@@ -51,11 +51,11 @@ fn repeat(inclining: Inclining) -> Text? {
     request = "{read_command(inclining)} to repeat reading {step}"
     if here.size == 1 { return "{request}, {precaution(reason.cause)}" }
 
-    // A mooring that holds her at several moves can look just like wind.
-    advice = if reason.cause is :wind {
-      "after checking both the wind and the moorings"
-    } else {
-      precaution(reason.cause)
+    // A cause is only a guess. A mooring that holds her at several moves can look just like wind.
+    advice = match reason.cause {
+      :wind => "after checking both the wind and the moorings"
+      :pendulum => "after checking the pendulums, the wind and the moorings"
+      :mooring | :struck => precaution(reason.cause)
     }
 
     // If the wind has dropped for good, it's the earlier readings that no longer fit.

@@ -111,9 +111,16 @@ fn diagnose(reading: Reading, line: Fit, majority: [Reading], logbook: Logbook) 
     deviations.find_max_by(deviation => deviation.abs()) else panic("a test has a pendulum")
   deviation = deviations[furthest]
 
+  // Small errors in the lines can make one tilt look like several. But a pendulum that's snagged or
+  // misread doesn't take all the others with it.
+  tolerance = F64(logbook.tolerance)
+  has_whole_ship_moved = fit.swing_together(deviations, pendulums, logbook.tolerance)
+    or deviations.all(off => off > tolerance)
+    or deviations.all(off => off < -tolerance)
+
   // A mooring comes taut at the far end of a tilt, and only ever holds her back.
   falls_short = F64(reading.moment.sign()) * deviation < 0.0
-  cause: Cause = if not fit.swing_together(deviations, pendulums, logbook.tolerance) {
+  cause: Cause = if not has_whole_ship_moved {
     :pendulum
   } else if falls_short and is_outermost(reading, majority) {
     :mooring
