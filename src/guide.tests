@@ -389,3 +389,25 @@ test "a repeat that's rejected too gets the moorings checked, whatever was blame
 
   expect next_step(inclining).contains("the moorings")
 }
+
+// Each mark is within 2.5 mm of where its pendulum hung, and both lengths are right.
+test "where slips make the pendulums disagree, the prompt offers more than a change of length" {
+  var inclining = begun_with([6_940, 6_865], [6_041, 5_904], 5)
+  send_all(edit inclining, [
+    "READ 1 497.5 302.5",
+    "MOVE p0 -5 5",
+    "READ 3 596.5 372.8",
+    "MOVE p1 -5 5",
+    "READ 5 689.5 447.2",
+    "MOVE p0 5 -5",
+    "READ 7 595.5 372",
+    "MOVE p1 5 -5",
+    "READ 9 497.5 302.5",
+    "MOVE s0 5 -5",
+    "READ 11 415.7 237",
+    "MOVE s0 -5 5",
+    "READ 13 497.5 302.5",
+  ])
+  expect send(edit inclining, "FINISH").contains("the pendulums show different tilts")
+  expect next_step(inclining).contains("MOVE and READ again")
+}
