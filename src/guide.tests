@@ -390,6 +390,42 @@ test "a repeat that's rejected too gets the moorings checked, whatever was blame
   expect next_step(inclining).contains("the moorings")
 }
 
+// Takes every weight to each side in turn and then home, with a true reading at each.
+fn read_largest_tilts(edit inclining: Inclining) {
+  homes = inclining.deck.weights.map(weight => weight.start.tcg)
+  for side in [units.Position(5), units.Position(-5)] {
+    arrange(edit inclining, homes.map(_ => side))
+    _ = read(edit inclining)
+  }
+
+  arrange(edit inclining, homes)
+  _ = read(edit inclining)
+}
+
+test "after marks that lean, the prompts lead to a result with no figure made up" (
+  port: Stack,
+  starboard: Stack,
+  tolerance: NarrowToleranceMm,
+  pivot: HalfWeights,
+) {
+  lean = Lean(each(-0.75, -0.45, 0.45, 0.75) * F64(tolerance), pivot)
+  usual_readings = 2 * (port.size + starboard.size) + 1
+
+  var inclining = begun_with(port, starboard, tolerance)
+  _ = follow(edit inclining, (edit ship, _) => {
+    is_first_round = ship.logbook.readings.size < usual_readings
+    read(edit ship, 0, if is_first_round { lean.slips(ship) } else { [0.0, 0.0] })
+  })
+
+  for _ in 0..3 {
+    if not next_step(inclining).contains("MOVE and READ again") { break }
+    read_largest_tilts(edit inclining)
+    _ = follow(edit inclining, (edit ship, _) => read(edit ship))
+  }
+
+  expect next_step(inclining).starts_with("FINISH")
+}
+
 // Each mark is within 2.5 mm of where its pendulum hung, and both lengths are right.
 test "where slips make the pendulums disagree, the prompt offers more than a change of length" {
   var inclining = begun_with([6_940, 6_865], [6_041, 5_904], 5)
