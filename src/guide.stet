@@ -117,7 +117,10 @@ fn move_or_finish(inclining: Inclining) -> Text {
       else "{Verb.move.usage()} to {side.name}, since {obstacle.text()}"
     :not_straight =>
       "MOVE and READ again, or STRIKE a reading that you doubt, since {obstacle.text()}"
-    :pendulums_disagree => "{Verb.pendulum.usage()}, since {obstacle.text()}"
+    // Small slips in the marks can turn the lines apart too.
+    :pendulums_disagree =>
+      "{Verb.pendulum.usage()} if a length is wrong, or else MOVE and READ again at the largest "
+        + "tilts, since {obstacle.text()}"
     :not_read | :not_repeated(_) => panic("readings and repeats are asked for first")
   }
 }
