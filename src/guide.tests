@@ -119,6 +119,17 @@ test "a mooring that leaves her too little tilt to starboard doesn't keep her fr
   expect send(edit inclining, "FINISH") == calm_result
 }
 
+// Each mark is within 5 mm of where its pendulum hung, and a mooring took 50 mm off reading 5.
+test "nor does such a mooring when slips hide the bend that it made" {
+  var inclining = begun_with([5_904, 5_904], [5_904, 7_380], 10)
+  send_all(edit inclining, [
+    "READ 1 505 295", "MOVE p0 -5 5", "READ 3 575 359", "MOVE p1 -5 5", "READ 5 615 393",
+    "MOVE p0 5 -5", "READ 7 575 359", "MOVE p1 5 -5", "READ 9 505 300",
+  ])
+  _ = obey(edit inclining, [])
+  expect rejected_steps(inclining) == [5]
+}
+
 test "where it has no move to offer, it says what's wanting" {
   central = prepared_lines.filter(line => not line.starts_with("WEIGHT"))
     + ["WEIGHT a 7.38 30 0 4", "BEGIN", "READ 1 0 0"]
