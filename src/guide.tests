@@ -458,3 +458,24 @@ test "where slips make the pendulums disagree, the prompt offers more than a cha
   expect send(edit inclining, "FINISH").contains("the pendulums show different tilts")
   expect next_step(inclining).contains("MOVE and READ again")
 }
+
+// ## Whatever is read
+
+type Push = Int where -200 <= it <= 200
+
+test "the guide never runs out of moves before she has been read both ways" (
+  port: Stack,
+  starboard: Stack,
+  tolerance: ToleranceMm,
+  pushes: [Push; 9],
+) {
+  var inclining = begun_with(port, starboard, tolerance)
+  stiffness = each(1, 4)
+  _ = follow(edit inclining, (edit ship, _) => {
+    swing = ship.deck.moment() / 738_000
+    push = pushes.get(ship.logbook.readings.size) else 0
+    read(edit ship, swing / stiffness - swing + push)
+  })
+
+  expect is_read_both_ways(inclining) or not next_step(inclining).starts_with("MOVE <weight>")
+}
