@@ -25,7 +25,7 @@ None.
 - Every counted reading is judged again after each READ or STRIKE, so one that passed at first may be rejected later. A rejection is never undone.
 - Any later counted reading with every weight in the same place is a repeat, even if it was taken before the rejection.
 - There's no result while the counted readings are off their line, or while one tilt can't explain every pendulum's swing at the largest moment, to within the tolerance. Slips in the marks can cause the second as well as a wrong length can, so the prompt offers more readings too.
-- If she has tilted too little to one side, the prompt takes her further while there are weights to do it. Once there are none, and if the readings are off their line, it leads to the other side before it asks for more tilt.
+- If she has tilted too little to one side, the prompt takes her further while there are weights to do it. Once there are none, it leads to the other side before it asks for more tilt.
 - The prompt is advice. Any move that's allowed is accepted.
 - Items and weights have one-word names, in which case is ignored. A second item, weight or row with the same name or draft is refused. Numbers with too many decimals are refused, and not rounded.
 - A NEW or an OPEN leaves the open test, even if it's refused. With no test open, a line that isn't a command ends the connection.

@@ -112,8 +112,9 @@ fn move_or_finish(inclining: Inclining) -> Text {
       side: Side = if deck.moment() > 0 { :starboard } else { :port }
       move_further(side, deck, inclining.logbook) else move_back(deck)
     }
+    // A mooring may be why she tilted too little, and a reading to the other side would show that.
     :not_tilted(side, _) => move_further(side, deck, inclining.logbook)
-      else move_to_settle_doubt(side, deck, inclining.logbook)
+      else move_further(if side is :port { :starboard } else { :port }, deck, inclining.logbook)
       else "{Verb.move.usage()} to {side.name}, since {obstacle.text()}"
     :not_straight =>
       "MOVE and READ again, or STRIKE a reading that you doubt, since {obstacle.text()}"
@@ -142,12 +143,6 @@ fn move_further(side: Side, deck: Deck, logbook: Logbook) -> Text? {
 fn lacks_tilt(side: Side, logbook: Logbook) -> Bool {
   upright = logbook.counted().last_where(earlier => earlier.moment == 0) else return false
   not readiness.has_tilted(side, upright, logbook)
-}
-
-// A mooring may be why she tilted too little, and a reading to the other side would show that.
-fn move_to_settle_doubt(side: Side, deck: Deck, logbook: Logbook) -> Text? {
-  if fit.is_straight(logbook.counted(), logbook.tolerance) { return none }
-  move_further(if side is :port { :starboard } else { :port }, deck, logbook)
 }
 
 fn move_back(deck: Deck) -> Text {

@@ -286,7 +286,9 @@ test "with one weight a side, a gust at a tilt holds up the result until that ti
 
 test "a gust that all but cancels the first tilt is rejected once she has been read to port too" {
   var inclining = begun_with([7_380], [7_380], 2)
-  follow_with_gust_at_first_tilt(edit inclining, -90)
+  send_all(edit inclining, [
+    "READ 1 500 300", "MOVE p0 -5 5", "READ 3 510 308", "MOVE p0 5 -5", "READ 5 500 300",
+  ])
   expect send(edit inclining, "FINISH").ends_with("to starboard of upright")
 
   send_all(edit inclining, ["MOVE p0 -5 5"])
