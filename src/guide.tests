@@ -481,3 +481,20 @@ test "the guide never runs out of moves before she has been read both ways" (
 
   expect is_read_both_ways(inclining) or not next_step(inclining).starts_with("MOVE <weight>")
 }
+
+// ## Advice that would be refused
+
+test "when the readings have run out, the prompt doesn't ask for another" {
+  var inclining = inclined([0, 0, 0, 0, 0, 0, 20])
+  while inclining.logbook.readings.size < 200 { _ = read(edit inclining, 20) }
+  expect read(edit inclining) == "ERR full a test may have 200 readings"
+  expect next_step(inclining)
+    .starts_with("NEW <ship> to start again, since a test may have 200 readings")
+}
+
+test "when the figures lead to no ship, the prompt doesn't ask for FINISH" {
+  var inclining = inclined(calm)
+  send_all(edit inclining, ["REMOVE ballast 1500 30 0 1"])
+  expect next_step(inclining)
+    == "REPORT to find the figure to correct, since the survey leaves an empty ship of -60.000 t"
+}
