@@ -1,5 +1,6 @@
 // Whole dialogues, on generated ships and with generated slips.
 import ./barge { after, prepared_lines, read, send, send_all, usual_moves }
+import ./deck
 import ./guide
 import ./logbook
 import ./units
@@ -57,6 +58,7 @@ test "the result is the ship that the measurements came from" (
 type Which = a | b | c | d
 type Place = Int where -6 <= it <= 6
 type Push = Int where -40 <= it <= 40
+type StrayTonnes = Int where 1 <= it <= 2_000
 
 type Act =
   | move(Which, from: Place, to: Place)
@@ -66,6 +68,7 @@ type Act =
   | read_anything(units.Mark, units.Mark)
   | strike(u8)
   | strike_a_reading(u8)
+  | remove(StrayTonnes)
   | obey
   | finish
 
@@ -83,6 +86,7 @@ fn act(edit inclining: Inclining, what: Act) {
       step = readings[Int(index) % readings.size].step
       send(edit inclining, "STRIKE {step} doubt about {step}")
     }
+    :remove(tonnes) => send(edit inclining, "REMOVE stray{tonnes} {tonnes} 30 0 1")
     :obey => return obey(edit inclining, 12)
     :finish => send(edit inclining, "FINISH")
   }
@@ -91,7 +95,6 @@ fn act(edit inclining: Inclining, what: Act) {
 // Follows this many of the guide's prompts, each of which has to be accepted.
 fn obey(edit inclining: Inclining, prompts: Int) {
   for _ in 0..prompts {
-    if inclining.logbook.readings.size >= logbook.max_readings { return }
     prompt = guide.next_step(inclining)
     match prompt.words().list() {
       ["MOVE", weight, from, to, ..] if from.to_float() is not none =>
@@ -136,6 +139,44 @@ test "whatever the architect does, the guide's advice is allowed, and the report
     expect reported.size == rejected.size
     for i, reading in rejected { expect_reason(reported[i], reading.step) }
   }
+}
+
+// The usual pattern takes eight moves and eight more readings.
+type Spare = Int where 0 <= it <= 12
+
+// Returns a test that has this many readings and moves left, or one more move if that's odd.
+fn near_quotas(readings: Int, moves: Int) -> Inclining {
+  var inclining = after(prepared_lines + ["BEGIN", "READ 1 500 300"])
+  while inclining.deck.moves.size + 2 <= deck.max_moves - moves {
+    inclining.move_weight("a", -5, 5)
+    inclining.move_weight("a", 5, -5)
+  }
+
+  while inclining.logbook.readings.size < logbook.max_readings - readings {
+    inclining.read(inclining.next_step(), [500, 300])
+  }
+
+  inclining
+}
+
+test "near a quota, the guide's advice is still allowed" (spare: Spare, acts: [Act; 4]) {
+  set_time_limit(120s)
+  var inclining = if each(true, false) {
+    near_quotas(spare, deck.max_moves)
+  } else {
+    near_quotas(logbook.max_readings, spare)
+  }
+
+  for what in acts { act(edit inclining, what) }
+  obey(edit inclining, 40)
+}
+
+test "the guide gives up on a calm day only if the usual pattern doesn't fit in the quotas" {
+  (readings, moves) = (each(7, 8, 9), each(6, 8, 10))
+  var inclining = near_quotas(readings, moves)
+  obey(edit inclining, 40)
+  expected = if readings >= 8 and moves >= 8 { "REPORT, or QUIT" } else { "NEW <ship> " }
+  expect guide.next_step(inclining).starts_with(expected)
 }
 
 test "any line gets a reply" (line: Text) {
