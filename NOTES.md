@@ -26,7 +26,7 @@ None.
 - Any later counted reading with every weight in the same place is a repeat, even if it was taken before the rejection.
 - There's no result while the counted readings are off their line, or while one tilt can't explain every pendulum's swing at the largest moment, to within the tolerance. Slips in the marks can cause the second as well as a wrong length can, so the prompt offers more readings too.
 - If she has tilted too little to one side, the prompt takes her further while there are weights to do it. Once there are none, it leads to the other side before it asks for more tilt.
-- The prompt is advice. Any move that's allowed is accepted.
+- The prompt is advice. Any move that's allowed is accepted. It never names a move, a reading or a FINISH that would be refused: once a quota leaves no way to a result, it says to start again, and if the figures lead to no ship, it says why.
 - Items and weights have one-word names, in which case is ignored. A second item, weight or row with the same name or draft is refused. Numbers with too many decimals are refused, and not rounded.
 - A NEW or an OPEN leaves the open test, even if it's refused. With no test open, a line that isn't a command ends the connection.
 - A test may have 2,000 rows, 2,000 items, 32 weights, 8 pendulums, 2,000 moves and 200 readings. An address may start 100 tests in a day. A line may have 1,024 bytes, and a connection may be idle for two hours.

@@ -1,8 +1,8 @@
 // Decides what the architect should do next. It's advice: any command that's allowed is accepted.
-import ./deck { Deck, Weight }
+import ./deck { Deck, max_moves, Weight }
 import ./fit
 import ./inclining { Inclining }
-import ./logbook { Cause, Logbook, Reading }
+import ./logbook { Cause, Logbook, max_readings, Reading }
 import ./protocol { Verb }
 import ./readiness { Side }
 import ./units { Metres }
@@ -12,6 +12,7 @@ pub const no_test_open = "NEW <ship> to start a test, or OPEN <key> to return to
 pub fn next_step(inclining: Inclining) -> Text {
   if inclining.stage is :finished(_) { return "REPORT, or QUIT" }
   preparation(inclining)
+    else out_of_steps(inclining.deck, inclining.logbook)
     else repeat(inclining)
     else reading(inclining)
     else move_or_finish(inclining)
@@ -39,6 +40,24 @@ fn preparation(inclining: Inclining) -> Text? {
   }
 
   if inclining.stage is :preparing { "BEGIN once every WEIGHT and PENDULUM is in" } else { none }
+}
+
+// Returns none unless a quota rules out a move or a reading that the test needs.
+fn out_of_steps(deck: Deck, logbook: Logbook) -> Text? {
+  can_read = logbook.readings.size < max_readings
+  if can_read and deck.moves.size < max_moves { return none }
+  obstacle = try readiness.obstacle(deck, logbook)
+  needs_no_move = obstacle is :not_read | :not_repeated(_)
+    and logbook.awaiting_repeat().all(rejected => rejected.arrangement == deck.arrangement())
+  if can_read and needs_no_move { return none }
+
+  quota = if can_read { "{max_moves} moves" } else { "{max_readings} readings" }
+  start_again = "NEW <ship> to start again, since a test may have {quota}, and {obstacle.text()}"
+  match obstacle {
+    :not_straight => "STRIKE a reading that you doubt, or {start_again}"
+    :pendulums_disagree => "{Verb.pendulum.usage()} if a length is wrong, or {start_again}"
+    :not_tilted(_, _) | :not_returned | :not_read | :not_repeated(_) => start_again
+  }
 }
 
 // ## Readings
@@ -105,8 +124,7 @@ fn read_command(inclining: Inclining) -> Text {
 // the same with the starboard ones.
 fn move_or_finish(inclining: Inclining) -> Text {
   deck = inclining.deck
-  obstacle = readiness.obstacle(deck, inclining.logbook)
-    else return "FINISH, which is final, so check the REPORT first"
+  obstacle = readiness.obstacle(deck, inclining.logbook) else return finish(inclining)
   match obstacle {
     :not_returned => {
       side: Side = if deck.moment() > 0 { :starboard } else { :port }
@@ -124,6 +142,15 @@ fn move_or_finish(inclining: Inclining) -> Text {
         + "tilts, since {obstacle.text()}"
     :not_read | :not_repeated(_) => panic("readings and repeats are asked for first")
   }
+}
+
+// Only working out the result shows whether the figures lead to a ship, so this tries it on a copy.
+fn finish(take trial: Inclining) -> Text {
+  _ = trial.finish() catch refusal {
+    return "REPORT to find the figure to correct, since {refusal.message}"
+  }
+
+  "FINISH, which is final, so check the REPORT first"
 }
 
 // Returns none if she's on her way back from this side, or no weight is left to cross.
