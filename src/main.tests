@@ -169,6 +169,22 @@ test "whatever fails, a confirmed move is kept, and sending a move again never m
   })
 }
 
+// Somebody who sends a move again takes `ERR elsewhere` to mean that it was saved.
+test "whatever fails, a move isn't refused because of one that's then lost" {
+  with_server(() => {
+    key = begin_test("ann")
+    join_test("bo", key)
+    replies = simulate(() => tasks.map(["ann", "bo"], who => send(who, "MOVE a -5 5")))
+    power_loss()
+    start([])
+
+    join_test("cy", key)
+    if replies.any(reply => reply.starts_with("ERR elsewhere")) {
+      expect send("cy", "MOVE a 5 -5").starts_with("OK step 3")
+    }
+  })
+}
+
 test "whatever fails, a reading, a strike or a result is saved whole, and kept once it's confirmed" {
   set_time_limit(120s)
   (rest, line) = each(
