@@ -99,3 +99,10 @@ pub fn example_with_b(tonnes: Str) -> Inclining {
     ]
   )
 }
+
+const example_text: Str = embed "../examples/barge.txt"
+
+// The lines of examples/barge.txt that come after its NEW and before its FINISH.
+pub fn example_lines() -> List<Text> {
+  example_text.cut_text("FINISH").0.lines()[1..].map(line => copy line)
+}

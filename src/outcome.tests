@@ -1,4 +1,5 @@
-import ./barge { calm, calm_result, inclined, send, send_all }
+import ./barge { after, calm, calm_result, example_lines, inclined, send, send_all }
+import ./guide
 
 test "the barge's result is the one worked out by hand" {
   var inclining = inclined(calm)
@@ -62,4 +63,71 @@ test "nothing changes once the result is issued" {
   ] {
     expect send(edit inclining, line).starts_with("ERR late")
   }
+}
+
+// ## A center outside the hull
+
+test "a lone pendulum that's typed as 50 m for 5 m gets no result until it's corrected" {
+  fore_alone = example_lines().filter(line => not line.starts_with("PENDULUM aft")).map(line => {
+    if line.starts_with("PENDULUM") { return "PENDULUM fore 50" }
+    if line.starts_with("READ") { copy line.cut_last(' ').0 } else { line }
+  })
+
+  var inclining = after(fore_alone)
+  reason = "the center of gravity is outside the hull: the empty ship's VCG is -19.203 m, "
+    + "and the tested ship's VCG is -18.100 m"
+  expect guide.next_step(inclining) == "REPORT to find the figure to correct, since {reason}"
+  expect send(edit inclining, "FINISH") == "ERR implausible {reason}"
+
+  send_all(edit inclining, ["PENDULUM fore 5"])
+  expect send(edit inclining, "FINISH")
+    == "OK the empty ship weighs 1402.000 t; LCG 30.261 m, TCG 0.009 m, VCG 4.484 m"
+}
+
+test "a center right on the edge of the hull is inside, and a millimetre further isn't" {
+  (on_edge, printed, beyond, named) = each(
+    ("30 11.991 5", "TCG 6.000 m", "30 11.993 5", "TCG is 6.001 m"),
+    ("30 -12.009 5", "TCG -6.000 m", "30 -12.011 5", "TCG is -6.001 m"),
+    ("89.739 0 5", "LCG 60.000 m", "89.741 0 5", "LCG is 60.001 m"),
+    ("-30.261 0 5", "LCG 0.000 m", "-30.263 0 5", "LCG is -0.001 m"),
+    ("30 0 -4.482", "VCG 0.000 m", "30 0 -4.484", "VCG is -0.001 m"),
+  )
+  var inside = after(example_lines() + ["ADD w 1402 {on_edge}"])
+  reply = send(edit inside, "FINISH")
+  expect reply.starts_with("OK the empty ship weighs 2804.000 t") and reply.contains(printed)
+
+  var outside = after(example_lines() + ["ADD w 1402 {beyond}"])
+  expect send(edit outside, "FINISH")
+    == "ERR implausible the center of gravity is outside the hull: the empty ship's {named}"
+  send_all(edit outside, ["DROP ITEM w"])
+  expect send(edit outside, "FINISH")
+    == "OK the empty ship weighs 1402.000 t; LCG 30.261 m, TCG 0.009 m, VCG 4.482 m"
+}
+
+test "the ship as tested has to be inside too, wherever the survey puts the empty ship" {
+  (slips, named) = each<(List<Text>, Str)>(
+    (["PENDULUM fore 15", "PENDULUM aft 12", "ADD w 1440 30 0 9"], "VCG is -0.500 m"),
+    (["HULL 29 12 1.025", "ADD w 1440 10 0 4"], "LCG is 30.000 m"),
+  )
+  var inclining = inclined(calm)
+  send_all(edit inclining, slips)
+  expect send(edit inclining, "FINISH")
+    == "ERR implausible the center of gravity is outside the hull: the tested ship's {named}"
+}
+
+test "a center that's over a kilometre away is named too" {
+  (slips, named) = each<(List<Text>, Str)>(
+    (["REMOVE w 1439 29.955 0 3"], "VCG is 2133.840 m"),
+    (["PENDULUM fore 1000", "PENDULUM aft 800", "TANK t 1 1 1 1 885600"], "VCG is -1093.000 m"),
+  )
+  var inclining = inclined(calm)
+  send_all(edit inclining, slips)
+  reply = send(edit inclining, "FINISH")
+  expect reply.starts_with("ERR implausible") and reply.contains(named)
+}
+
+test "what's early is refused as that, even if the center is outside the hull" {
+  var inclining = inclined(calm[..8])
+  send_all(edit inclining, ["ADD w 1440 30 20 5"])
+  expect send(edit inclining, "FINISH").starts_with("ERR early")
 }
