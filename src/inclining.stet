@@ -63,13 +63,22 @@ spec fn has_weights_aboard(inclining: Inclining) -> Bool {
 }
 
 // She has been tilted both ways and returned, every repeat is in, the readings that count agree,
-// and the empty ship follows from her own survey and weights.
+// the empty ship follows from her own survey and weights, and both centers are inside the hull.
 spec fn has_earned_result(tested: Inclining) -> Bool {
   test_weights = tested.deck.weights.map(weight => weight.start)
   readiness.is_fully_inclined(tested.deck, tested.logbook)
     and readiness.is_consistent(tested.logbook)
     and tested.stage is :finished(issued)
     and tested.survey.is_empty_ship(issued.empty, issued.tested, test_weights)
+    and is_inside(issued.tested, tested.hull)
+    and is_inside(issued.empty, tested.hull)
+}
+
+spec fn is_inside(ship: Load, hull: Hull) -> Bool {
+  hull.particulars is some(given)
+    and ship.vcg.units >= 0
+    and -given.breadth.units <= 2 * ship.tcg.units <= given.breadth.units
+    and 0 <= ship.lcg.units <= given.length.units
 }
 
 pub Inclining is store.Row
