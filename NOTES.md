@@ -2,7 +2,6 @@
 
 ## Open questions about the spec
 - **Should a result need every tilt to be checked by another?** Today one tilt to each side is enough, whatever their sizes, so a spoiled reading can reach the result with no warning. With weights of 22 t and 1.85 t, a gust of twenty times the tolerance at the large tilt gives a GM of 2.217 m for a true 2.5 m. With one equal weight a side, moorings that take a fifth off both tilts give 3.125 m, which makes her look safer than she is. FINISH could ask for two tilts to each side, and for a second reading of any tilt that dwarfs the rest. That would cost more moves, and refuse some tests that pass today.
-- **Should FINISH refuse a center of gravity that's outside the hull?** Today it refuses only figures beyond any ship's. A lone pendulum entered as 50 m for 5 m gives a VCG about 18 m below the keel, and that's final. Refusing it would catch such slips, but would block a ship whose table is measured from above her ballast keel.
 - **Is rule 8 good enough with its limit on the other readings?** A reading that's within half the tolerance of the truth can be more than the tolerance from the fitted line, which makes it suspect even on a calm day. To promise more, a reading would have to be further off before it's suspect, and smaller gusts would pass.
 
 ## Rules that must always hold
@@ -15,6 +14,7 @@
 7. Nobody sees or changes my test without its key.
 8. If I obey the prompts, a mooring that shortens only the outermost tilt to a side costs me repeats, and never a sound reading or my result. That's for a shortfall of five times the tolerance or more, with two or more weights a side, whose moments differ by up to a fifth, and other readings that are good to within two fifths of the tolerance.
 9. If I obey the prompts, a reading that a gust spoils never counts toward my result. With two or more weights a side, it's rejected. With only one on a side, the readings may not yet show which is wrong, so it still counts and I get no result. Reading that tilt again gets it rejected, as soon as she has been read both ways. That's for one gust of five times the tolerance or more (six, if the other readings are out by up to half the tolerance), and weights whose moments differ by up to a fifth.
+10. No new result has a center of gravity outside the hull, for the ship as tested or the empty ship.
 
 ## Other rules
 - A suspect reading is more than the tolerance from the fitted line, on any pendulum's batten.
@@ -28,7 +28,7 @@
 - Any later counted reading with every weight in the same place is a repeat, even if it was taken before the rejection.
 - There's no result while the counted readings are off their line, or while one tilt can't explain every pendulum's swing at the largest moment, to within the tolerance. Slips in the marks can cause the second as well as a wrong length can, so the prompt offers more readings too.
 - If she has tilted too little to one side, the prompt takes her further while there are weights to do it. Once there are none, it leads to the other side before it asks for more tilt.
-- The prompt is advice. Any move that's allowed is accepted. It never names a move, a reading or a FINISH that would be refused: once a quota leaves no way to a result, it says to start again, and if the figures lead to no ship, it says why.
+- The prompt is advice. Any move that's allowed is accepted. It never names a move, a reading or a FINISH that would be refused: once a quota leaves no way to a result, it says to start again, and if the figures lead to no ship, or to a center outside the hull, it says why.
 - Items and weights have one-word names, in which case is ignored. A second item, weight or row with the same name or draft is refused. Numbers with too many decimals are refused, and not rounded.
 - A NEW or an OPEN leaves the open test, even if it's refused. With no test open, a line that isn't a command ends the connection.
 - A test may have 2,000 rows, 2,000 items, 32 weights, 8 pendulums, 2,000 moves and 200 readings. An address may start 100 tests in a day, and a restart of the server begins that count again. A line may have 1,024 bytes, and a connection may be idle for two hours.

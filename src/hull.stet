@@ -38,7 +38,7 @@ pub fn Hull.new() -> Hull { Hull {} }
 
 pub fn Hull.set_particulars(edit self, particulars: Particulars) { @particulars = particulars }
 
-fn Hull.entered_particulars(self) -> Particulars {
+pub fn Hull.entered_particulars(self) -> Particulars {
   @particulars else fail Refusal(:early, "enter the HULL first")
 }
 

@@ -1,7 +1,8 @@
 // Works out the result of a test.
 import ./fit { Fit }
-import ./hull { Hull }
+import ./hull { Hull, Particulars }
 import ./logbook { Pendulum, Reading }
+import ./refusal { Refusal }
 import ./survey { Survey }
 import ./units { Length, Load, Position, to_length, to_position }
 
@@ -30,20 +31,36 @@ pub fn work_out(
   tilt_per_tonne_metre = fit.common_tilt(Fit(readings).swings(units.tonne_metre), pendulums)
   gm = to_length(1.0 / (displacement * tilt_per_tonne_metre))
   free_surface_correction = to_position(F64(survey.free_surface()) / displacement)
+  vcg = flotation.km - gm - free_surface_correction
   tested = Load {
     mass: flotation.displacement,
     lcg: flotation.lcg,
     tcg: to_position(F64(gm) * F64(flotation.list).to_radians().tan()),
-    vcg: to_position(F64(flotation.km - gm - free_surface_correction)),
+    vcg: Position.of(vcg) else fail outside_hull(["the tested ship's VCG is {vcg} m"]),
   }
 
-  Outcome {
-    km: flotation.km,
-    gm,
-    free_surface_correction,
-    tested,
-    empty: survey.empty_ship(tested, test_weights),
+  empty = survey.empty_ship(tested, test_weights)
+  given = hull.entered_particulars()
+  figures = figures_outside("empty", empty, given) + figures_outside("tested", tested, given)
+  if not figures.is_empty() { fail outside_hull(figures) }
+
+  Outcome { km: flotation.km, gm, free_surface_correction, tested, empty }
+}
+
+// A center that's right on a limit is inside. The hull's depth isn't known, so there's no top.
+fn figures_outside(which: Str, ship: Load, hull: Particulars) -> List<Text> {
+  var figures = List<Text>()
+  if not (0 <= ship.lcg <= hull.length) { figures.push("the {which} ship's LCG is {ship.lcg} m") }
+  if 2 * ship.tcg.units.abs() > hull.breadth.units {
+    figures.push("the {which} ship's TCG is {ship.tcg} m")
   }
+
+  if ship.vcg < 0 { figures.push("the {which} ship's VCG is {ship.vcg} m") }
+  figures
+}
+
+fn outside_hull(figures: [Text]) -> Refusal {
+  Refusal(:implausible, "the center of gravity is outside the hull: {figures.join(", and ")}")
 }
 
 pub fn Outcome.summary(self) -> Text {

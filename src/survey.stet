@@ -90,9 +90,9 @@ pub fn Survey.empty_ship(self, tested: Load, test_weights: [Load]) -> Load {
   )
   Load {
     mass,
-    lcg: center(@net(tested, test_weights, load => load.mass.units * load.lcg.units), mass),
-    tcg: center(@net(tested, test_weights, load => load.mass.units * load.tcg.units), mass),
-    vcg: center(@net(tested, test_weights, load => load.mass.units * load.vcg.units), mass),
+    lcg: center("LCG", @net(tested, test_weights, load => load.mass.units * load.lcg.units), mass),
+    tcg: center("TCG", @net(tested, test_weights, load => load.mass.units * load.tcg.units), mass),
+    vcg: center("VCG", @net(tested, test_weights, load => load.mass.units * load.vcg.units), mass),
   }
 }
 
@@ -104,10 +104,11 @@ fn Survey.net(self, tested: Load, test_weights: [Load], amount: fn(Load) -> Int)
 }
 
 // The moment is in kilogram-millimetres.
-fn center(moment: Int, mass: Mass) -> Position {
+fn center(figure: Str, moment: Int, mass: Mass) -> Position {
   millimetres = moment.mul_div(1, mass.units, :half_even) else panic("a mass is at least 1 kg")
   Position.of(Metres.units(millimetres)) else fail Refusal(
     :implausible,
-    "the survey puts her center of gravity {Metres.units(millimetres)} m away",
+    "the survey puts her center of gravity far outside the hull: the empty ship's {figure} is "
+      + "{Metres.units(millimetres)} m",
   )
 }
