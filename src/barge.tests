@@ -80,29 +80,48 @@ pub fn inclined(pushes: [Int]) -> Inclining {
   inclining
 }
 
-// The barge of examples/barge.txt, just after BEGIN, with another mass for the weight b.
-pub fn example_with_b(tonnes: Str) -> Inclining {
-  after(
-    table_lines + [
-      "AFLOAT 2.05 1.95 1.025 0.2",
-      "REMOVE staging 6.48 40 0 9",
-      "TANK fuel 40 10 0 1 147.6",
-      "ADD mast 2 30 0 12",
-      "SURVEYED",
-      "WEIGHT a 7.38 28 -5 4.5",
-      "WEIGHT b {tonnes} 32 -5 4.5",
-      "WEIGHT c 7.38 26 5 4.5",
-      "WEIGHT d 7.38 34 5 4.5",
-      "PENDULUM fore 5",
-      "PENDULUM aft 4",
-      "BEGIN",
-    ]
-  )
-}
-
 const example_text: Str = embed "../examples/barge.txt"
 
 // The lines of examples/barge.txt that come after its NEW and before its FINISH.
 pub fn example_lines() -> List<Text> {
   example_text.cut_text("FINISH").0.lines()[1..].map(line => copy line)
+}
+
+// That barge just after BEGIN, with these lines for its weights.
+fn example_with(weights: List<Text>) -> Inclining {
+  lines = example_lines()
+  first_weight = lines.find_where(line => line.starts_with("WEIGHT")) else panic("it has weights")
+  after(copy lines[..first_weight] + weights + ["PENDULUM fore 5", "PENDULUM aft 4", "BEGIN"])
+}
+
+pub fn example_with_b(tonnes: Str) -> Inclining {
+  example_with([
+    "WEIGHT a 7.38 28 -5 4.5",
+    "WEIGHT b {tonnes} 32 -5 4.5",
+    "WEIGHT c 7.38 26 5 4.5",
+    "WEIGHT d 7.38 34 5 4.5",
+  ])
+}
+
+pub fn example_with_a_and_c(a_tonnes: Str, c_tonnes: Str) -> Inclining {
+  example_with(["WEIGHT a {a_tonnes} 28 -5 4.5", "WEIGHT c {c_tonnes} 26 5 4.5"])
+}
+
+// That's when a and c are 7.38 t each.
+pub const two_weights_result =
+  "OK the empty ship weighs 1416.760 t; LCG 30.290 m, TCG 0.009 m, VCG 4.485 m"
+
+// Takes a straight across and back, and then c, with these marks at the two tilts.
+pub fn one_tilt_each_way(starboard_marks: Str, port_marks: Str) -> List<Text> {
+  [
+    "READ 1 500 300",
+    "MOVE a -5 5",
+    "READ 3 {starboard_marks}",
+    "MOVE a 5 -5",
+    "READ 5 500 300",
+    "MOVE c 5 -5",
+    "READ 7 {port_marks}",
+    "MOVE c -5 5",
+    "READ 9 500 300",
+  ]
 }

@@ -1,4 +1,8 @@
-import ./barge { after, calm, calm_result, inclined, prepared_lines, read, send, send_all }
+import ./barge {
+  after, calm, calm_result, example_with_a_and_c, inclined, one_tilt_each_way, prepared_lines, read,
+  send, send_all, two_weights_result,
+}
+import ./guide
 import ./logbook { Pendulum, Reason }
 import ./units { Metres, Position }
 
@@ -84,6 +88,84 @@ test "a pendulum of the wrong length holds up the result until it's corrected" {
   expect send(edit inclining, "FINISH").ends_with("check their lengths")
   send_all(edit inclining, ["PENDULUM aft 4"])
   expect send(edit inclining, "FINISH") == calm_result
+}
+
+// ## Checking the largest tilts
+
+fn unchecked(sides: Str) -> Text {
+  "ERR early no counted reading checks the largest tilt to {sides}, with a third to three quarters "
+    + "of its moment"
+}
+
+test "moorings that take a fifth off the only tilt to each side give no result" {
+  var inclining = example_with_a_and_c("7.38", "7.38")
+  send_all(edit inclining, one_tilt_each_way("580 364", "420 236"))
+  expect send(edit inclining, "FINISH") == unchecked("starboard or to port")
+  expect guide.next_step(inclining).starts_with("MOVE a -5.000 0.000")
+}
+
+test "half tilts show those moorings up" {
+  var inclining = example_with_a_and_c("7.38", "7.38")
+  send_all(edit inclining, [
+    "READ 1 500 300", "MOVE a -5 0", "READ 3 550 340", "MOVE a 0 5", "READ 5 580 364",
+    "MOVE a 5 -5", "READ 7 500 300", "MOVE c 5 0", "READ 9 450 260", "MOVE c 0 -5",
+    "READ 11 420 236",
+  ])
+  rejected = inclining.logbook.readings.filter_map(
+    reading => reading.rejection.map(reason => (reading.step, reason.cause))
+  )
+  expect rejected == [(5, :mooring), (11, :mooring)]
+
+  send_all(edit inclining, [
+    "READ 12 400 220", "MOVE c -5 5", "MOVE a -5 5", "READ 15 600 380", "MOVE a 5 -5",
+    "READ 17 500 300",
+  ])
+  expect send(edit inclining, "FINISH") == two_weights_result
+}
+
+test "a check has from a third to three quarters of the largest moment, to the millimetre" {
+  (place, marks, is_check) = each(
+    ("2.5", "575 360", true),
+    ("2.501", "575 360", false),
+    ("-1.666", "533.3 326.7", true),
+    ("-1.667", "533.3 326.7", false),
+  )
+  var inclining = example_with_a_and_c("7.38", "7.38")
+  send_all(edit inclining, one_tilt_each_way("600 380", "400 220"))
+  send_all(edit inclining, [
+    "MOVE a -5 {place}",
+    "READ 11 {marks}",
+    "MOVE a {place} -5",
+    "MOVE c 5 0",
+    "READ 14 450 260",
+    "MOVE c 0 5",
+    "READ 16 500 300",
+  ])
+  expect send(edit inclining, "FINISH")
+    == if is_check { two_weights_result } else { unchecked("starboard") }
+}
+
+test "a gust at a tilt that dwarfs the other gives no result, and its check gets it rejected" {
+  var inclining = example_with_a_and_c("22", "1.85")
+  send_all(edit inclining, one_tilt_each_way("828.1 562.5", "474.9 279.9"))
+  expect send(edit inclining, "FINISH") == unchecked("starboard or to port")
+
+  send_all(edit inclining, ["MOVE a -5 0"])
+  expect send(edit inclining, "READ 11 649.1 419.2")
+    .contains("reading 3 is rejected; wind suspected")
+
+  // The check to port swings the pendulums by less than ten times the tolerance.
+  send_all(edit inclining, [
+    "MOVE a 0 5",
+    "READ 13 798.1 538.5",
+    "MOVE a 5 -5",
+    "MOVE c 5 0",
+    "READ 16 487.5 290",
+    "MOVE c 0 5",
+    "READ 18 500 300",
+  ])
+  expect send(edit inclining, "FINISH")
+    == "OK the empty ship weighs 1407.670 t; LCG 30.297 m, TCG 0.081 m, VCG 4.485 m"
 }
 
 // ## Against exact arithmetic
