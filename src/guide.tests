@@ -350,6 +350,77 @@ test "with one weight on a side, there's no result while a gust's reading counts
   }
 }
 
+// ## Weights that are nothing alike
+
+// One weight on each side tilts her enough by itself. The others may be anything, in any order.
+type MainKilograms = Int where 1_900 <= it <= 40_000
+type AnyKilograms = Int where 1 <= it <= 40_000
+type AnyMillimetres = Int where -6_000 <= it <= 6_000
+type Others = List<(AnyKilograms, AnyMillimetres)> where it.size <= 4
+data Assortment { port: MainKilograms, starboard: MainKilograms, others: Others, turn: u8 }
+
+fn Assortment.begun(self) -> Inclining {
+  weights = [(Int(@port), -5_000), (Int(@starboard), 5_000)]
+    + @others.map(((mass, place)) => (Int(mass), Int(place)))
+  var lines = prepared_lines.filter(line => not line.starts_with("WEIGHT"))
+  for i in 0..weights.size {
+    (mass, place) = weights[(i + Int(@turn)) % weights.size]
+    lines.push("WEIGHT w{i} {units.Tonnes.units(mass)} 30 {Metres.units(place)} 4.5")
+  }
+
+  after(lines + ["BEGIN"])
+}
+
+// The shortest swing that counts as a tilt is 20 mm, and the marks are to a tenth of one.
+fn expect_true_result(edit inclining: Inclining) {
+  expect (F64(inclining.finish().gm) - 2.5).abs() <= 0.01
+}
+
+test "whatever the weights, obeying the prompts on a calm day gives the result" (
+  weights: Assortment,
+) {
+  var inclining = weights.begun()
+  _ = obey(edit inclining, [])
+  expect rejected_steps(inclining).is_empty()
+  expect_true_result(edit inclining)
+}
+
+test "whatever the weights, no result rests on a gust of over six times the tolerance" (
+  weights: Assortment,
+  excess: Excess,
+  when: u8,
+) {
+  var calm_day = weights.begun()
+  _ = obey(edit calm_day, [])
+  spoiled = Int(when) % calm_day.logbook.readings.size
+  gust = Gust { spoiled, push: each(-1, 1) * (13 + excess), slip: 0.0 }
+
+  var inclining = weights.begun(), rng = random.new(0)
+  _ = follow(edit inclining, (edit ship, _) => gust.read(edit ship, edit rng))
+  is_issued = send(edit inclining, "FINISH").starts_with("OK")
+  expect not (is_issued and inclining.logbook.readings[spoiled].counts())
+}
+
+// Each mooring comes taut at four fifths of the tilt, and so lets a check swing freely.
+test "with one weight a side, moorings that hold both tilts cost only repeats" (
+  port: Kilograms,
+  starboard: Kilograms,
+) {
+  var inclining = begun_with([port], [starboard], 2)
+  var taut: List<Side> = [:starboard, :port], held = List<Int>()
+  _ = obey_with(edit inclining, (edit ship, prompt) => {
+    weights = ship.deck.weights
+    outermost = Side.all.first_where(side => weights.all(weight => side.sign * weight.at.units > 0))
+    if prompt.contains("once the moorings are slack") { taut.retain(side => side != outermost) }
+    is_held = outermost is some(side) and taut.has(side)
+    if is_held { held.push(ship.next_step()) }
+    read(edit ship, if is_held { -ship.deck.moment() / 738_000 / 5 } else { 0 })
+  })
+
+  expect rejected_steps(inclining) == held
+  expect_true_result(edit inclining)
+}
+
 // ## Marks that lean
 
 // Beyond some moment one pendulum is misread to starboard and the other to port, and before it the

@@ -62,11 +62,13 @@ spec fn has_weights_aboard(inclining: Inclining) -> Bool {
   }
 }
 
-// She has been tilted both ways and returned, every repeat is in, the readings that count agree,
-// the empty ship follows from her own survey and weights, and both centers are inside the hull.
+// She has been tilted both ways and returned, both largest tilts are checked, every repeat is in,
+// the readings that count agree, the empty ship follows from her own survey and weights, and both
+// centers are inside the hull.
 spec fn has_earned_result(tested: Inclining) -> Bool {
   test_weights = tested.deck.weights.map(weight => weight.start)
   readiness.is_fully_inclined(tested.deck, tested.logbook)
+    and readiness.is_checked_both_ways(tested.logbook)
     and readiness.is_consistent(tested.logbook)
     and tested.stage is :finished(issued)
     and tested.survey.is_empty_ship(issued.empty, issued.tested, test_weights)

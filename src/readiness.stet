@@ -65,6 +65,26 @@ spec fn hangs_to_starboard_of(first: Reading, second: Reading, least: Int) -> Bo
   }
 }
 
+// To each side, a counted reading has from a third to three quarters of the largest counted moment.
+pub spec fn is_checked_both_ways(logbook: Logbook) -> Bool {
+  has_checked_tilt(logbook.readings, 1) and has_checked_tilt(logbook.readings, -1)
+}
+
+spec fn has_checked_tilt(readings: [Reading], sign: Int) -> Bool {
+  any largest in readings {
+    largest.rejection is none
+      and sign * largest.moment > 0
+      and (every other in readings {
+        other.rejection is not none or sign * other.moment <= sign * largest.moment
+      })
+      and any smaller in readings {
+        smaller.rejection is none
+          and 3 * sign * smaller.moment >= sign * largest.moment
+          and 4 * sign * smaller.moment <= 3 * sign * largest.moment
+      }
+  }
+}
+
 // The counted readings lie on one straight line for each pendulum, and at the largest of their
 // moments those lines show one tilt. It doesn't matter to this rule how the lines were found.
 pub spec fn is_consistent(logbook: Logbook) -> Bool {
@@ -85,6 +105,7 @@ spec fn agree_at_furthest(line: Fit, counted: [Reading], logbook: Logbook) -> Bo
 
 pub fn obstacle(deck: Deck, logbook: Logbook) -> Obstacle? {
   claim if result is none { is_fully_inclined(deck, logbook) }
+  claim if result is none { is_checked_both_ways(logbook) }
   claim if result is none { is_consistent(logbook) }
 
   if not deck.is_as_started() { return :not_returned }
