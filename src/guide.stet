@@ -5,7 +5,7 @@ import ./inclining { Inclining }
 import ./logbook { Cause, Logbook, max_readings, Reading }
 import ./protocol { Verb }
 import ./readiness { Side }
-import ./units { Metres }
+import ./units { Metres, Name }
 
 pub const no_test_open = "NEW <ship> to start a test, or OPEN <key> to return to one"
 
@@ -155,16 +155,40 @@ fn finish(take trial: Inclining) -> Text {
 
 // Returns none if she's on her way back from this side, or no weight is left to cross.
 fn move_further(side: Side, deck: Deck, logbook: Logbook) -> Text? {
-  to_cross = deck.weights.filter(weight => weight.is_home() and side.sign * weight.at.units < 0)
+  crossing = deck.weights.filter(weight => side.sign * weight.start.tcg.units < 0)
+  stopping = weight_to_stop(crossing)
+  to_cross =
+    crossing.filter(weight => weight.is_home() or (weight.name == stopping and weight.at == 0))
   so_far = side.sign * deck.moment()
-  reach = so_far + to_cross.sum(weight => 2 * weight.start.mass.units * weight.at.units.abs())
+  reach = so_far + to_cross.sum(
+    weight => weight.start.mass.units * (weight.at.units + weight.start.tcg.units).abs()
+  )
   furthest = logbook.counted().map(earlier => side.sign * earlier.moment).max() else so_far
 
   // A repeat may have called her back before she had tilted far enough.
   was_cut_short = furthest < reach and lacks_tilt(side, logbook)
   if furthest > so_far and not was_cut_short { return none }
   weight = try to_cross.first()
-  move_command(weight, -weight.at)
+  move_command(
+    weight,
+    if weight.name == stopping and weight.is_home() { 0 } else { -weight.start.tcg },
+  )
+}
+
+// Returns the weight, if any, whose one move would take her from too little tilt for a check to too
+// much. It stops on the centerline, which is always in between. That's on the way out, since tilts
+// that moorings hold would outvote a check that came after them.
+fn weight_to_stop(crossing: [Weight]) -> Name? {
+  moments = crossing.map(weight => 2 * weight.start.mass.units * weight.start.tcg.units.abs())
+  largest = moments.sum()
+  var so_far = 0
+  for i, moment in moments {
+    so_far += moment
+    if readiness.is_check(so_far, largest) { return none }
+    if 2 * so_far > largest { return crossing[i].name }
+  }
+
+  none
 }
 
 fn lacks_tilt(side: Side, logbook: Logbook) -> Bool {

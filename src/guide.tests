@@ -1,6 +1,7 @@
 import random
 import ./barge {
-  after, calm, calm_result, example_with_b, inclined, prepared_lines, read, send, send_all,
+  after, calm, calm_result, example_with_a_and_c, example_with_b, inclined, prepared_lines, read,
+  send, send_all, two_weights_result,
 }
 import ./units
 
@@ -251,18 +252,40 @@ fn Gust.read(self, edit ship: Inclining, edit rng: random.Rng) -> Text {
   read(edit ship, push, [@slip * F64(rng.between(-1, 1)), @slip * F64(rng.between(-1, 1))])
 }
 
+test "with two or more like weights a side, a calm day takes only whole moves, out and back" (
+  port: Stack,
+  starboard: Stack,
+) {
+  var expected = List<Text>()
+  for (prefix, count, places) in [
+    ("p", port.size, ["5.000", "-5.000"]),
+    ("s", starboard.size, ["-5.000", "5.000"]),
+  ] {
+    for place in places {
+      expected += List.filled_by(count, i => "{prefix}{i} {place}")
+    }
+  }
+
+  var inclining = begun_with(port, starboard, 2)
+  expect obey(edit inclining, []) == expected
+}
+
 // ## One weight on a side
 
-fn follow_with_gust_at_first_tilt(edit inclining: Inclining, push: Int) {
-  _ = follow(edit inclining, (edit ship, _) => {
-    is_spoiled = ship.logbook.readings.size == 1
-    read(edit ship, if is_spoiled { push } else { 0 })
-  })
+test "a lone weight stops on the centerline on its way out" {
+  var inclining = example_with_a_and_c("7.38", "7.38")
+  expect obey(edit inclining, []).join(", ")
+    == "a 0.000, a 5.000, a -5.000, c 0.000, c -5.000, c 5.000"
+  expect rejected_steps(inclining).is_empty()
+  expect send(edit inclining, "FINISH") == two_weights_result
 }
 
 test "with one weight a side, a gust at a tilt holds up the result until that tilt is read again" {
   var inclining = begun_with([7_380], [7_380], 2)
-  follow_with_gust_at_first_tilt(edit inclining, 20)
+  send_all(edit inclining, [
+    "READ 1 500 300", "MOVE p0 -5 5", "READ 3 620 396", "MOVE p0 5 -5", "READ 5 500 300",
+    "MOVE s0 5 -5", "READ 7 400 220", "READ 8 400 220", "MOVE s0 -5 5", "READ 10 500 300",
+  ])
   expect rejected_steps(inclining).is_empty()
   expect send(edit inclining, "FINISH") == "ERR early the readings aren't on one line"
 

@@ -137,6 +137,12 @@ fn is_tilted(reading: Reading, upright: Reading, side: Side, least_swing: Millim
   }
 }
 
+// The line follows the largest tilt to a side, so only a smaller one can show that it's wrong. One
+// that's too small says little, and one that's too near may be held by the same mooring.
+pub fn is_check(moment: Int, largest: Int) -> Bool {
+  3 * moment >= largest and 4 * moment <= 3 * largest
+}
+
 // Each pendulum has its own line, so one whose length is wrong still looks straight.
 fn pendulums_agree(counted: [Reading], logbook: Logbook) -> Bool {
   claim if result { agree_at_furthest(Fit(counted), counted, logbook) }
