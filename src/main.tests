@@ -127,6 +127,19 @@ fn begin_test(connection: Str) -> Text {
   key
 }
 
+// With a at home and c to port, this checks the tilt to each side and brings both weights home.
+fn checks_and_home(step: Int) -> List<Text> {
+  [
+    "MOVE c -5 0",
+    "READ {step + 1} 450 260",
+    "MOVE c 0 5",
+    "MOVE a -5 0",
+    "READ {step + 4} 550 340",
+    "MOVE a 0 -5",
+    "READ {step + 6} 500 300",
+  ]
+}
+
 fn join_test(connection: Str, key: Str) {
   connect(connection)
   expect send(connection, "OPEN {key}").starts_with("OK")
@@ -190,12 +203,12 @@ test "whatever fails, a reading, a strike or a result is saved whole, and kept o
   (rest, line) = each(
     (0, "READ 7 400 220"),  // This gets reading 6 rejected.
     (0, "STRIKE 6 a tug went by"),
-    (3, "FINISH"),
+    (8, "FINISH"),
   )
   so_far: List<Text> = [
     "MOVE a -5 5", "READ 3 600 380", "MOVE a 5 -5", "MOVE c 5 -5", "READ 6 420 236",
   ]
-  to_the_end: List<Text> = ["READ 7 400 220", "MOVE c -5 5", "READ 9 500 300"]
+  to_the_end: List<Text> = ["READ 7 400 220"] + checks_and_home(8)
   played = so_far + copy to_the_end[..rest]
   without = barge.after(prepared_lines + ["BEGIN", "READ 1 500 300"] + played)
   var with_it = copy without
@@ -235,10 +248,8 @@ test "whatever fails, a key that was given out opens its test" {
 test "when a result and a STRIKE race, the result never rests on the struck reading" {
   with_server(() => {
     join_test("bo", begin_test("ann"))
-    for line in [
-      "MOVE a -5 5", "READ 3 600 380", "MOVE a 5 -5", "MOVE c 5 -5", "READ 6 400 220",
-      "MOVE c -5 5", "READ 8 500 300",
-    ] {
+    for line in ["MOVE a -5 5", "READ 3 600 380", "MOVE a 5 -5", "MOVE c 5 -5", "READ 6 400 220"]
+        + checks_and_home(7) {
       expect send("ann", line).starts_with("OK")
     }
 
@@ -266,8 +277,8 @@ test "a result, and the reading that was rejected on the way, outlast a power fa
     key = begin_test("ann")
     for line in [
       "MOVE a -5 5", "READ 3 600 380", "MOVE a 5 -5", "MOVE c 5 -5", "READ 6 420 236",
-      "READ 7 400 220", "MOVE c -5 5", "READ 9 500 300",
-    ] {
+      "READ 7 400 220",
+    ] + checks_and_home(8) {
       expect send("ann", line).starts_with("OK")
     }
 

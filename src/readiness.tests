@@ -27,7 +27,9 @@ test "a move that wasn't read, or that barely tilts her, isn't a tilt" {
 
   send_all(edit inclining, ["MOVE c 5 2.5"])
   _ = read(edit inclining)
-  send_all(edit inclining, ["MOVE c 2.5 5"])
+  send_all(edit inclining, ["MOVE c 2.5 4"])  // This is the check.
+  _ = read(edit inclining)
+  send_all(edit inclining, ["MOVE c 4 5"])
   _ = read(edit inclining)
   expect send(edit inclining, "FINISH") == calm_result
 }

@@ -16,6 +16,13 @@ test "a finished test's report" {
       "MOVE c -5 5",
       "READ 9 505 300",
       "READ 10 500 300",
+      "MOVE a -5 0",
+      "READ 12 550 340",
+      "MOVE c 5 -5",
+      "READ 14 450 260",
+      "MOVE a 0 -5",
+      "MOVE c -5 5",
+      "READ 17 500 300",
       "FINISH",
     ]
   )
@@ -45,17 +52,24 @@ test "a finished test's report" {
     aft is 4.000 m long
     a mark may be 2.0 mm off the line
     == Moves and readings
-    step                           moment t.m  fore mm  aft mm  tilt deg  off line mm
-    1 reading                           0.000    500.0   300.0      0.00          0.0
+    step                            moment t.m  fore mm  aft mm  tilt deg  off line mm
+    1 reading                            0.000    500.0   300.0      0.00          0.0
     2 move a from -5.000 to 5.000
-    3 reading                          73.800    600.0   380.0      1.15          0.0
+    3 reading                           73.800    600.0   380.0      1.15          0.0
     4 move a from 5.000 to -5.000
     5 move c from 5.000 to -5.000
-    6 reading, REJECTED               -73.800    420.0   236.0     -0.92         20.0
-    7 reading                         -73.800    400.0   220.0     -1.15          0.0
+    6 reading, REJECTED                -73.800    420.0   236.0     -0.92         20.0
+    7 reading                          -73.800    400.0   220.0     -1.15          0.0
     8 move c from -5.000 to 5.000
-    9 reading, REJECTED                 0.000    505.0   300.0      0.03          5.0
-    10 reading                          0.000    500.0   300.0      0.00          0.0
+    9 reading, REJECTED                  0.000    505.0   300.0      0.03          5.0
+    10 reading                           0.000    500.0   300.0      0.00          0.0
+    11 move a from -5.000 to 0.000
+    12 reading                          36.900    550.0   340.0      0.57          0.0
+    13 move c from 5.000 to -5.000
+    14 reading                         -36.900    450.0   260.0     -0.57          0.0
+    15 move a from 0.000 to -5.000
+    16 move c from -5.000 to 5.000
+    17 reading                           0.000    500.0   300.0      0.00          0.0
     == Rejected readings
     reading 6 is rejected; taut mooring suspected: fore hung 20.0 mm to starboard of the line
     reading 9 is rejected; the pendulums disagree: fore hung 5.0 mm to starboard of the line

@@ -130,8 +130,8 @@ test "a mooring is blamed only once she has been read to port" {
 test "one repeat with the mooring slack leads to the result" {
   var inclining = held_to_starboard("7.011", "675 440", "595 376")
   send_all(edit inclining, [
-    "READ 12 400 220", "MOVE c -5 5", "MOVE a -5 5", "MOVE b -5 5", "READ 16 695 456",
-    "MOVE a 5 -5", "MOVE b 5 -5", "READ 19 500 300",
+    "READ 12 400 220", "MOVE c -5 0", "READ 14 450 260", "MOVE c 0 5", "MOVE a -5 5", "MOVE b -5 5",
+    "READ 18 695 456", "MOVE a 5 -5", "MOVE b 5 -5", "READ 21 500 300",
   ])
   expect send(edit inclining, "FINISH") == lighter_result
   rejected = report.lines(inclining).filter(line => line.contains(" is rejected; "))
@@ -149,7 +149,8 @@ test "a gust that spoils the first reading is still blamed on the wind" {
   send_all(edit inclining, [
     "READ 1 520 316", "MOVE a -5 5", "READ 3 600 380", "MOVE b -5 5", "READ 5 695 456",
     "READ 6 695 456", "MOVE a 5 -5", "READ 8 595 376", "MOVE b 5 -5", "READ 10 500 300",
-    "MOVE c 5 -5", "READ 12 400 220", "MOVE c -5 5", "READ 14 500 300",
+    "MOVE c 5 -5", "READ 12 400 220", "MOVE c -5 0", "READ 14 450 260", "MOVE c 0 5",
+    "READ 16 500 300",
   ])
   expect rejections(inclining) == [(1, :wind)]
   expect send(edit inclining, "FINISH") == lighter_result
