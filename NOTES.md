@@ -1,7 +1,6 @@
 # Notes
 
 ## Open questions about the spec
-- **Should a result need every tilt to be checked by another?** Today one tilt to each side is enough, whatever their sizes, so a spoiled reading can reach the result with no warning. With weights of 22 t and 1.85 t, a gust of twenty times the tolerance at the large tilt gives a GM of 2.217 m for a true 2.5 m. With one equal weight a side, moorings that take a fifth off both tilts give 3.125 m, which makes her look safer than she is. FINISH could ask for two tilts to each side, and for a second reading of any tilt that dwarfs the rest. That would cost more moves, and refuse some tests that pass today.
 - **Is rule 8 good enough with its limit on the other readings?** A reading that's within half the tolerance of the truth can be more than the tolerance from the fitted line, which makes it suspect even on a calm day. To promise more, a reading would have to be further off before it's suspect, and smaller gusts would pass.
 
 ## Rules that must always hold
@@ -15,6 +14,8 @@
 8. If I obey the prompts, a mooring that shortens only the outermost tilt to a side costs me repeats, and never a sound reading or my result. That's for a shortfall of five times the tolerance or more, with two or more weights a side, whose moments differ by up to a fifth, and other readings that are good to within two fifths of the tolerance.
 9. If I obey the prompts, a reading that a gust spoils never counts toward my result. With two or more weights a side, it's rejected. With only one on a side, the readings may not yet show which is wrong, so it still counts and I get no result. Reading that tilt again gets it rejected, as soon as she has been read both ways. That's for one gust of five times the tolerance or more (six, if the other readings are out by up to half the tolerance), and weights whose moments differ by up to a fifth.
 10. No new result has a center of gravity outside the hull, for the ship as tested or the empty ship.
+11. I get no new result until the largest tilt to each side has been checked by a smaller one: a counted reading to that side, whose moment is from a third to three quarters of the largest counted one's.
+12. On a calm day, with weights that start on both sides and tilt her enough, obeying the prompts gets me my result.
 
 ## Other rules
 - A suspect reading is more than the tolerance from the fitted line, on any pendulum's batten.

@@ -1,11 +1,11 @@
 // Decides what the architect should do next. It's advice: any command that's allowed is accepted.
-import ./deck { Deck, max_moves, Weight }
+import ./deck { Arrangement, Deck, max_moves, Weight }
 import ./fit
 import ./inclining { Inclining }
 import ./logbook { Cause, Logbook, max_readings, Reading }
 import ./protocol { Verb }
 import ./readiness { Side }
-import ./units { Metres, Name }
+import ./units { Length, Metres, Name, Position }
 
 pub const no_test_open = "NEW <ship> to start a test, or OPEN <key> to return to one"
 
@@ -56,7 +56,8 @@ fn out_of_steps(deck: Deck, logbook: Logbook) -> Text? {
   match obstacle {
     :not_straight => "STRIKE a reading that you doubt, or {start_again}"
     :pendulums_disagree => "{Verb.pendulum.usage()} if a length is wrong, or {start_again}"
-    :not_tilted(_, _) | :not_returned | :not_read | :not_repeated(_) => start_again
+    :not_tilted(_, _) | :not_returned | :not_read | :not_repeated(_) | :not_checked(_) =>
+      start_again
   }
 }
 
@@ -128,18 +129,23 @@ fn move_or_finish(inclining: Inclining) -> Text {
   match obstacle {
     :not_returned => {
       side: Side = if deck.moment() > 0 { :starboard } else { :port }
-      move_further(side, deck, inclining.logbook) else move_back(deck)
+      move_further(side, deck, inclining.logbook)
+        else move_to_check([side], inclining)
+        else move_back(deck)
     }
     // A mooring may be why she tilted too little, and a reading to the other side would show that.
     :not_tilted(side, _) => move_further(side, deck, inclining.logbook)
       else move_further(if side is :port { :starboard } else { :port }, deck, inclining.logbook)
       else "{Verb.move.usage()} to {side.name}, since {obstacle.text()}"
-    :not_straight =>
-      "MOVE and READ again, or STRIKE a reading that you doubt, since {obstacle.text()}"
+    // A check is needed anyway, and may show which reading is wrong.
+    :not_straight => move_to_check(Side.all, inclining)
+      else "MOVE and READ again, or STRIKE a reading that you doubt, since {obstacle.text()}"
     // Small slips in the marks can turn the lines apart too.
     :pendulums_disagree =>
       "{Verb.pendulum.usage()} if a length is wrong, or else MOVE and READ again at the largest "
         + "tilts, since {obstacle.text()}"
+    :not_checked(sides) =>
+      move_to_check(sides, inclining) else "{Verb.move.usage()} and READ, since {obstacle.text()}"
     :not_read | :not_repeated(_) => panic("readings and repeats are asked for first")
   }
 }
@@ -202,3 +208,54 @@ fn move_back(deck: Deck) -> Text {
 }
 
 fn move_command(weight: Weight, to: Metres) -> Text { "MOVE {weight.name} {weight.at} {to}" }
+
+// ## A check that the usual pattern didn't give
+
+// Returns none unless one of these sides lacks its check, and she's home or on her way to it. From
+// anywhere else she comes home first, which may well give the check.
+fn move_to_check(sides: [Side], inclining: Inclining) -> Text? {
+  (weights, logbook) = (inclining.deck.weights, inclining.logbook)
+  side = try sides.first_where(each_side => not readiness.is_checked(each_side, logbook))
+  largest = try readiness.largest_tilt(side, logbook)
+  breadth = inclining.hull.breadth() catch _ { panic("the HULL is asked for first") }
+  places = try places_for_check(side, largest, weights, breadth)
+
+  is_on_her_way = every i in 0..weights.size { weights[i].is_home() or weights[i].at == places[i] }
+  if not is_on_her_way { return none }
+  for i, weight in weights {
+    if weight.at != places[i] {
+      return "{move_command(weight, places[i])} to check reading {largest.step}"
+    }
+  }
+
+  none
+}
+
+// Aims at half the largest moment, with no weight further out than it was then, or failing that
+// anywhere on the deck. If a millimetre is too coarse for that, it aims at twice the moment, which
+// makes the old largest tilt the check.
+fn places_for_check(
+  side: Side,
+  largest: Reading,
+  weights: [Weight],
+  breadth: Length,
+) -> Arrangement? {
+  most = side.sign * largest.moment
+  edge = breadth.units / 2  // The HULL may have been corrected since that reading.
+  as_before = largest.arrangement.map(place => min(side.sign * place.units, edge))
+  anywhere = List.filled(weights.size, edge)
+
+  for (aim, limits) in [(most / 2, as_before), (most / 2, anywhere), (2 * most, anywhere)] {
+    var moment = 0, places: Arrangement = []
+    for i, weight in weights {
+      (mass, home) = (weight.start.mass.units, side.sign * weight.start.tcg.units)
+      travel = max(0, min((aim - moment + mass / 2) / mass, limits[i] - home))
+      moment += mass * travel
+      places.push(Position(Metres.units(side.sign * (home + travel))))
+    }
+
+    if readiness.is_check(moment, most) or readiness.is_check(most, moment) { return places }
+  }
+
+  none
+}

@@ -1,17 +1,25 @@
 import random
 import ./barge {
-  after, calm, calm_result, example_with_a_and_c, example_with_b, inclined, prepared_lines, read,
-  send, send_all, two_weights_result,
+  after, calm, calm_result, example_with_a_and_c, example_with_b, inclined, one_tilt_each_way,
+  prepared_lines, read, send, send_all, two_weights_result,
 }
 import ./units
 
 // Does as the guide says while it names a move or a reading, and returns the moves that it asked
-// for. Each prompt for a reading is passed to `take_reading`, which returns the reply.
-fn follow(edit inclining: Inclining, take_reading: fn(edit Inclining, Str) -> Text) -> List<Text> {
+// for. Each prompt for a reading is passed to `take_reading`, which returns the reply. An architect
+// who's hasty takes a weight right across when it should stop half way, and makes no move to check.
+fn follow(
+  edit inclining: Inclining,
+  take_reading: fn(edit Inclining, Str) -> Text,
+  is_hasty: Bool = false,
+) -> List<Text> {
   var moves = List<Text>()
   for _ in 0..100 {
     prompt = next_step(inclining)
     match prompt.words().list() {
+      ["MOVE", _, _, _, "to", "check", ..] if is_hasty => break
+      ["MOVE", weight, from, "0.000"] if is_hasty and from.to_float() is some(place) =>
+        send_all(edit inclining, ["MOVE {weight} {from} {-place}"])
       ["MOVE", weight, from, to, ..] if from.to_float() is not none => {
         moves.push("{weight} {to}")
         send_all(edit inclining, ["MOVE {weight} {from} {to}"])
@@ -348,12 +356,15 @@ test "with one weight on a side, there's no result while a gust's reading counts
   one: List<Kilograms> = [single]
   (port, starboard) = each((one, copy others[..1]), (one, others), (others, one))
   (times, slip) = each((5, 0.0), (6, 0.45 * F64(tolerance)))
-  spoiled = Int(when) % (2 * (port.size + starboard.size) + 1)
+  is_hasty = each(false, true)
+  stops = if is_hasty { 0 } else { [port.size, starboard.size].count(size => size == 1) }
+  spoiled = Int(when) % (2 * (port.size + starboard.size) + stops + 1)
   gust = Gust { spoiled, push: each(-1, 1) * (times * tolerance + excess), slip }
 
   var inclining = begun_with(port, starboard, tolerance), rng = random.new(seed)
-  _ = follow(edit inclining, (edit ship, _) => gust.read(edit ship, edit rng))
+  _ = follow(edit inclining, (edit ship, _) => gust.read(edit ship, edit rng), is_hasty)
   if inclining.logbook.readings[spoiled].counts() {
+    expect is_hasty
     expect rejected_steps(inclining).is_empty()
     expect send(edit inclining, "FINISH").starts_with("ERR early")
 
@@ -442,6 +453,84 @@ test "with one weight a side, moorings that hold both tilts cost only repeats" (
 
   expect rejected_steps(inclining) == held
   expect_true_result(edit inclining)
+}
+
+// ## Checks after moves of the architect's own
+
+// Which weight goes where, and whether she's read there.
+type OwnMoves = List<(u8, AnyMillimetres, Bool)> where it.size <= 6
+
+test "whatever the weights, and whatever moves came first, the prompts lead to the result" (
+  weights: Assortment,
+  own_moves: OwnMoves,
+) {
+  var inclining = weights.begun()
+  _ = read(edit inclining)
+  for (which, place, is_read) in own_moves {
+    weight = inclining.deck.weights[Int(which) % inclining.deck.weights.size]
+    _ = send(edit inclining, "MOVE {weight.name} {weight.at} {Metres.units(place)}")
+    if is_read { _ = read(edit inclining) }
+  }
+
+  if each(false, true) { read_largest_tilts(edit inclining) }
+  _ = obey(edit inclining, [])
+  expect rejected_steps(inclining).is_empty()
+  expect_true_result(edit inclining)
+}
+
+test "after one tilt each way, it leads to each check and then home" {
+  var inclining = example_with_a_and_c("7.38", "7.38")
+  send_all(edit inclining, one_tilt_each_way("600 380", "400 220"))
+  expect next_step(inclining) == "MOVE a -5.000 0.000 to check reading 3"
+  expect obey(edit inclining, []).join(", ") == "a 0.000, a -5.000, c 0.000, c 5.000"
+  expect send(edit inclining, "FINISH") == two_weights_result
+}
+
+test "a check may take several weights, if they all crossed between two readings" {
+  var inclining = begun_with(List.filled(4, 7_380), List.filled(4, 7_380), 2)
+  _ = read(edit inclining)
+  read_largest_tilts(edit inclining)
+  expect obey(edit inclining, []).join(", ")
+    == "p0 5.000, p1 5.000, p0 -5.000, p1 -5.000, s0 -5.000, s1 -5.000, s0 5.000, s1 5.000"
+}
+
+test "where coming home gives the check, it asks for no other move" {
+  var inclining = inclined([0])
+  send_all(edit inclining, ["MOVE a -5 5", "MOVE b -5 5"])
+  expect obey(edit inclining, []).join(", ")
+    == "a -5.000, b -5.000, c -5.000, d -5.000, c 5.000, d 5.000"
+}
+
+// Each weight starts on the centerline, and she has been read with the first at these places.
+fn tilted_by_first_of(tonnes: [Int], places: [Metres]) -> Inclining {
+  var lines = prepared_lines.filter(line => not line.starts_with("WEIGHT"))
+  for i, mass in tonnes { lines.push("WEIGHT w{i} {mass} 30 0 4.5") }
+  var inclining = after(lines + ["TOLERANCE 0.1", "BEGIN", "READ 1 500 300"])
+  for place in places {
+    arrange(edit inclining, [Position(place)])
+    _ = read(edit inclining)
+  }
+
+  inclining
+}
+
+test "a check stays on the deck when the hull has been corrected to a narrower one" {
+  var inclining = tilted_by_first_of([5, 5], [6, -6, 0])
+  send_all(edit inclining, ["HULL 60 3 1.025"])
+  expect obey(edit inclining, []).join(", ")
+    == "w0 1.500, w1 1.500, w0 0.000, w1 0.000, w0 -1.500, w1 -1.500, w0 0.000, w1 0.000"
+}
+
+test "a tilt from one millimetre's travel is checked by way of a larger one" {
+  var inclining = tilted_by_first_of([1_107], [0.001, -0.001, 0])
+  expect obey(edit inclining, []).join(", ") == "w0 0.002, w0 0.000, w0 -0.002, w0 0.000"
+}
+
+test "where no move on the deck would give a check, it says what's wanting" {
+  var inclining = tilted_by_first_of([5], [6, -6, 0])
+  send_all(edit inclining, ["HULL 60 3 1.025"])
+  expect next_step(inclining)
+    .starts_with("MOVE <weight> <from-TCG> <to-TCG> and READ, since no counted reading checks")
 }
 
 // ## Marks that lean

@@ -16,6 +16,7 @@ pub type Obstacle =
   | not_repeated(step: Int)
   | not_straight
   | pendulums_disagree
+  | not_checked(List<Side>)
 
 pub fn Obstacle.text(self) -> Text {
   match self {
@@ -26,6 +27,11 @@ pub fn Obstacle.text(self) -> Text {
     :not_repeated(step) => "reading {step} was rejected, and hasn't been repeated"
     :not_straight => "the readings aren't on one line"
     :pendulums_disagree => "the pendulums show different tilts, so check their lengths"
+    :not_checked(sides) => {
+      names = sides.map(side => side.name).join(" or to ")
+      "no counted reading checks the largest tilt to {names}, with a third to three quarters of "
+        + "its moment"
+    }
   }
 }
 
@@ -121,6 +127,8 @@ pub fn obstacle(deck: Deck, logbook: Logbook) -> Obstacle? {
   counted = logbook.counted()
   if not fit.is_straight(counted, logbook.tolerance) { return :not_straight }
   if not pendulums_agree(counted, logbook) { return :pendulums_disagree }
+  unchecked = Side.all.filter(side => not is_checked(side, logbook))
+  if not unchecked.is_empty() { return :not_checked(unchecked) }
   none
 }
 
@@ -135,6 +143,19 @@ fn is_tilted(reading: Reading, upright: Reading, side: Side, least_swing: Millim
   reading.counts() and side.sign * reading.moment > 0 and every i in 0..reading.marks.size {
     (reading.marks[i] - upright.marks[i]) * side.sign >= least_swing
   }
+}
+
+pub fn largest_tilt(side: Side, logbook: Logbook) -> Reading? {
+  logbook.counted()
+    .filter(reading => side.sign * reading.moment > 0)
+    .max_by(reading => side.sign * reading.moment)
+}
+
+pub fn is_checked(side: Side, logbook: Logbook) -> Bool {
+  claim if result { has_checked_tilt(logbook.readings, side.sign) }
+
+  largest = largest_tilt(side, logbook) else return false
+  logbook.counted().any(reading => is_check(side.sign * reading.moment, side.sign * largest.moment))
 }
 
 // The line follows the largest tilt to a side, so only a smaller one can show that it's wrong. One

@@ -170,6 +170,20 @@ test "a gust at a tilt that dwarfs the other gives no result, and its check gets
     == "OK the empty ship weighs 1407.670 t; LCG 30.297 m, TCG 0.081 m, VCG 4.485 m"
 }
 
+test "a struck tilt is neither the largest nor its check" {
+  var logbook = Logbook()
+  logbook.hang(Pendulum { name: "fore", length: 5 })
+  logbook.hang(Pendulum { name: "aft", length: 4 })
+  for i, place in [1, 2, 8, 11] { logbook.record(reading_at(i + 1, place, 0, 0)) }
+  expect is_checked(:starboard, logbook)
+
+  // Without 8, nothing checks 11. Without 11 too, 1 checks 2.
+  for (step, is_still_checked) in [(3, false), (4, true), (1, false)] {
+    logbook.reject(step, Reason { cause: :struck, detail: "doubt" })
+    expect is_checked(:starboard, logbook) == is_still_checked
+  }
+}
+
 // ## Against exact arithmetic
 
 // Each pendulum's mark is out by up to this many tenths of a millimetre. The tolerance is twenty.
@@ -205,7 +219,7 @@ fn exact_line(points: [(Int, Int)]) -> ExactLine {
   }
 }
 
-test "there's a result just when exact sums put the readings on a line, and the pendulums agree" (
+test "there's a result just when exact sums find a line, one tilt for both pendulums, and checks" (
   starboard: Reach,
   port: Reach,
   slips: [Slip; 4],
@@ -246,12 +260,19 @@ test "there's a result just when exact sums put the readings on a line, and the 
     discord = max(discord, off - 20 * scale * squares)
   }
 
+  lacking = Side.all.filter(side => {
+    out = taken.map(((place, _, _)) => side.sign * place).sorted().reversed()
+    not out.any(place => 4 * out[0] <= 12 * place <= 9 * out[0])
+  })
+
   // Rounding decides what's exactly on the limit.
   if bend == 0 or discord == 0 { return }
   if bend > 0 {
     expect obstacle(deck, logbook) == :not_straight
   } else if discord > 0 {
     expect obstacle(deck, logbook) == :pendulums_disagree
+  } else if not lacking.is_empty() {
+    expect obstacle(deck, logbook) == :not_checked(lacking)
   } else {
     expect obstacle(deck, logbook) is none
   }
