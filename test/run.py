@@ -1,10 +1,12 @@
 #!/usr/bin/env python3
 """Drives the built server over real sockets: README.md's example, the largest test that the quotas
-allow, a crowd of architects, a kill and a clean stop. The test runner sets PROGRAM and PORT."""
+allow, a crowd of architects, a kill, a clean stop and an earlier build's data. The test runner sets
+PROGRAM and PORT."""
 import os
 import random
 import socket
 import subprocess
+import tarfile
 import time
 from concurrent.futures import ThreadPoolExecutor
 from pathlib import Path
@@ -12,8 +14,8 @@ from pathlib import Path
 PORT = int(os.environ["PORT"])
 
 
-def start_server():
-    command = [os.environ["PROGRAM"], "--listen", f"127.0.0.1:{PORT}", "--data", "data"]
+def start_server(folder="data"):
+    command = [os.environ["PROGRAM"], "--listen", f"127.0.0.1:{PORT}", "--data", folder]
     server = subprocess.Popen(command, stdout=subprocess.PIPE)
     assert server.stdout.readline().startswith(b"listening"), "the server didn't start"
     return server
@@ -127,6 +129,22 @@ def crowd(size):
     assert sorted(reply[:9] for reply in replies) == ["ERR elsew"] * (size - 1) + ["OK step 2"]
 
 
+def earlier_tests():
+    """earlier_data.tgz is from a build that asked for no checks, and let a center lie anywhere."""
+    architect = Architect()
+    for key, vcg in [
+        ("22b77d42f6c1937961461b3e2d654dcf", "3.834"),  # Moorings held the only tilt to each side.
+        ("bc86e08d3e9448c74babd22487f23f8a", "-19.203"),  # The pendulum was typed as 50 m.
+    ]:
+        architect.send(f"OPEN {key}")
+        empty_ship = architect.send("REPORT").splitlines()[-1].split()
+        assert (empty_ship[0], empty_ship[-1]) == ("empty", vcg), empty_ship
+        architect.send("FINISH", "ERR late")
+
+    architect.send("OPEN 8fe43e1b4e6187e5cab2f67c53b3cb29")  # It's the first, left before FINISH.
+    architect.send("FINISH", "ERR early no counted reading checks")
+
+
 server = start_server()
 try:
     example()
@@ -142,5 +160,11 @@ try:
 
     server.terminate()
     assert server.wait(20) == 0, "the server didn't stop cleanly"
+
+    with tarfile.open(Path(__file__).parent / "earlier_data.tgz") as archive:
+        archive.extractall("earlier")
+    os.chmod("earlier", 0o700)
+    server = start_server("earlier")
+    earlier_tests()
 finally:
     server.kill()
