@@ -86,7 +86,7 @@ pub fn Deck.check_fits(self, breadth: Length) {
   }
 }
 
-fn check_on_deck(position: Position, breadth: Length) {
+pub fn check_on_deck(position: Position, breadth: Length) {
   if 2 * position.units.abs() > breadth.units {
     fail Refusal(:implausible, "{position} m is over the side of a hull that's {breadth} m wide")
   }

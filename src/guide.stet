@@ -241,7 +241,7 @@ fn places_for_check(
   breadth: Length,
 ) -> Arrangement? {
   most = side.sign * largest.moment
-  edge = breadth.units / 2  // The HULL may have been corrected since that reading.
+  edge = breadth.units / 2  // A saved test's HULL may be too narrow for that reading.
   as_before = largest.arrangement.map(place => min(side.sign * place.units, edge))
   anywhere = List.filled(weights.size, edge)
 

@@ -3,6 +3,7 @@ import ./barge {
   after, calm, calm_result, example_with_a_and_c, example_with_b, inclined, one_tilt_each_way,
   prepared_lines, read, send, send_all, two_weights_result,
 }
+import ./hull { Particulars }
 import ./units
 
 // Does as the guide says while it names a move or a reading, and returns the moves that it asked
@@ -514,9 +515,15 @@ fn tilted_by_first_of(tonnes: [Int], places: [Metres]) -> Inclining {
   inclining
 }
 
+// An earlier version accepted a HULL that was too narrow for the readings, and may have saved one.
+fn narrow_as_saved(edit inclining: Inclining) {
+  expect send(edit inclining, "HULL 60 3 1.025").starts_with("ERR implausible")
+  inclining.hull_to_edit().set_particulars(Particulars { length: 60, breadth: 3, density: 1.025 })
+}
+
 test "a check stays on the deck when the hull has been corrected to a narrower one" {
   var inclining = tilted_by_first_of([5, 5], [6, -6, 0])
-  send_all(edit inclining, ["HULL 60 3 1.025"])
+  narrow_as_saved(edit inclining)
   expect obey(edit inclining, []).join(", ")
     == "w0 1.500, w1 1.500, w0 0.000, w1 0.000, w0 -1.500, w1 -1.500, w0 0.000, w1 0.000"
 }
@@ -528,7 +535,7 @@ test "a tilt from one millimetre's travel is checked by way of a larger one" {
 
 test "where no move on the deck would give a check, it says what's wanting" {
   var inclining = tilted_by_first_of([5], [6, -6, 0])
-  send_all(edit inclining, ["HULL 60 3 1.025"])
+  narrow_as_saved(edit inclining)
   expect next_step(inclining)
     .starts_with("MOVE <weight> <from-TCG> <to-TCG> and READ, since no counted reading checks")
 }

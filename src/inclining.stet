@@ -118,8 +118,16 @@ pub fn Inclining.survey_to_edit(edit self) -> edit Survey fails Refusal {
 }
 
 pub fn Inclining.set_particulars(edit self, particulars: Particulars) {
+  // A correction leaves room to repeat any reading of this run.
+  claim if succeeds {
+    every reading in @logbook.readings {
+      every place in reading.arrangement { 2 * place.units.abs() <= particulars.breadth.units }
+    }
+  }
+
   @check_unfinished()
   @deck.check_fits(particulars.breadth)
+  @logbook.check_fits(particulars.breadth)
   @hull.set_particulars(particulars)
 }
 

@@ -1,6 +1,6 @@
 // The pendulums and their readings. A reading may be rejected, but it's never removed.
 import server/store
-import ./deck { Arrangement, Deck }
+import ./deck { Arrangement, check_on_deck, Deck }
 import ./refusal { Refusal }
 import ./units { Length, Mark, Name, Tolerance }
 
@@ -104,6 +104,13 @@ pub fn Logbook.reject(edit self, step: Int, reason: Reason) {
   }
 
   @readings[index].rejection = reason
+}
+
+// Any reading may yet be rejected, and its repeat needs the weights where they stood.
+pub fn Logbook.check_fits(self, breadth: Length) {
+  for reading in @readings {
+    for place in reading.arrangement { check_on_deck(place, breadth) }
+  }
 }
 
 pub fn Logbook.is_read_since_last_move(self, deck: Deck) -> Bool {

@@ -42,3 +42,13 @@ test "a pendulum that's taken down before BEGIN isn't read" {
   send_all(edit inclining, ["BEGIN"])
   expect send(edit inclining, "READ 1 500 300") == "ERR usage write READ 1 <aft>"
 }
+
+test "a hull can't be too narrow for where a weight stood at a reading, rejected or not" {
+  var inclining = after(
+    prepared_lines + ["BEGIN", "READ 1 500 300", "MOVE a -5 6", "READ 3 610 388", "MOVE a 6 -5"]
+  )
+  if each(false, true) { send_all(edit inclining, ["STRIKE 3 gust"]) }
+  expect send(edit inclining, "HULL 60 11.999 1.025")
+    == "ERR implausible 6.000 m is over the side of a hull that's 11.999 m wide"
+  send_all(edit inclining, ["HULL 61 12 1.025"])
+}
