@@ -1,6 +1,7 @@
 // Helpers for tests, which hold a dialogue with no network or disk. Their ship is a box, 60 m by
 // 12 m, whose figures can be worked out by hand.
 import ./commands
+import ./guide
 import ./inclining { Inclining }
 import ./protocol
 
@@ -86,6 +87,35 @@ const example_text: Str = embed "../examples/barge.txt"
 pub fn example_lines() -> List<Text> {
   example_text.cut_text("FINISH").0.lines()[1..].map(line => copy line)
 }
+
+// That barge just after one of its readings.
+pub fn example_through(step: Int) -> Inclining {
+  lines = example_lines()
+  at = lines.find_where(line => line.starts_with("READ {step} ")) else panic("no such reading")
+  after(lines[..=at])
+}
+
+pub const drafts = "AFLOAT 2.05 1.95 1.025 0.2"
+
+// Makes the moves and takes the readings that the prompts name, in a wind that never changes.
+pub fn steady_run(edit inclining: Inclining) {
+  loop {
+    prompt = guide.next_step(inclining)
+    swing = 10.0 + F64(inclining.deck.moment()) / 738_000.0
+    marks = [500.0 + swing, 300.0 + 0.8 * swing].map(mark => mark.to_fixed(1))
+    line = match prompt.words().list() {
+      ["MOVE", weight, from, to, ..] if from.to_float() is not none => "MOVE {weight} {from} {to}"
+      ["READ", step, ..] => "READ {step} {marks[..inclining.logbook.pendulums.size].join(" ")}"
+      else => return
+    }
+
+    send_all(edit inclining, [line])
+  }
+}
+
+// What a steady run gives for that barge. The example's own slips make the VCG 4.482 m.
+pub const example_result =
+  "OK the empty ship weighs 1402.000 t; LCG 30.261 m, TCG 0.009 m, VCG 4.484 m"
 
 // That barge just after BEGIN, with these lines for its weights.
 fn example_with(weights: List<Text>) -> Inclining {

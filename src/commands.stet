@@ -1,7 +1,7 @@
 // Carries out a command on a draft of one test. The draft is discarded if the command is refused.
 import ./deck
 import ./fit
-import ./inclining { Inclining, may_become }
+import ./inclining { Inclining, is_abandonment, may_become }
 import ./logbook { Logbook, Reason }
 import ./protocol { Answer, Command }
 import ./report
@@ -11,13 +11,17 @@ pub fn run(edit inclining: Inclining, command: Command) -> Answer {
   claim may_become(old inclining, inclining)
   claim if succeeds { old inclining.stage is not :finished(_) }
 
-  // The move on record is the one that was asked for, and no other command records one.
+  // The move on record is the one that was asked for, and no other command records one. Only
+  // ABANDON ends a run, which keeps its remark.
   claim if succeeds and command is :move(weight, from, to) {
     inclining.deck.moves.last() is some(move)
       and (move.weight, move.from, move.to) == (weight, from, to)
       and deck.is_one_move(old inclining.deck, inclining.deck, move)
+  } else if succeeds and command is :abandon(remark) {
+    is_abandonment(old inclining, inclining) and inclining.abandoned.last()?.remark == remark
   } else {
     inclining.deck.moves == old inclining.deck.moves
+      and inclining.abandoned == old inclining.abandoned
   }
 
   // A reading has the marks that were sent, and a struck one has the remark.
@@ -47,7 +51,7 @@ pub fn run(edit inclining: Inclining, command: Command) -> Answer {
       Answer("dropped the row for {draft} m")
     }
     :afloat(waterline) => {
-      flotation = inclining.hull_to_edit().set_waterline(waterline)
+      flotation = inclining.set_waterline(waterline)
       Answer("she displaces {flotation.displacement} t at a draft of {flotation.draft} m")
     }
     :item(item) => {
@@ -101,6 +105,10 @@ pub fn run(edit inclining: Inclining, command: Command) -> Answer {
       before = inclining.logbook
       inclining.strike(step, remark)
       Answer { summary: "reading {step} is struck", details: findings(before, inclining.logbook) }
+    }
+    :abandon(remark) => {
+      inclining.abandon(remark)
+      Answer("run {inclining.abandoned.size} is abandoned")
     }
     :finish => Answer(inclining.finish().summary())
   }

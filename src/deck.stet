@@ -73,6 +73,8 @@ pub fn Deck.shift(edit self, move: Move, breadth: Length) {
   @moves.push(move)
 }
 
+pub fn Deck.clear_moves(edit self) { @moves = [] }
+
 fn Deck.index_of(self, name: Name) -> Size {
   @weights.find_where(weight => weight.name == name)
     else fail Refusal(:missing, "there's no weight called {name}")

@@ -11,6 +11,10 @@ pub const no_test_open = "NEW <ship> to start a test, or OPEN <key> to return to
 
 pub fn next_step(inclining: Inclining) -> Text {
   if inclining.stage is :finished(_) { return "REPORT, or QUIT" }
+  if inclining.is_returning() {
+    return out_of_steps(inclining.deck, inclining.logbook) else move_back(inclining.deck)
+  }
+
   preparation(inclining)
     else out_of_steps(inclining.deck, inclining.logbook)
     else repeat(inclining)

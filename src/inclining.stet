@@ -1,7 +1,8 @@
 // One ship's inclining test, and the order in which its parts may be done.
 import server/store
+import ./abandoned { AbandonedRun }
 import ./deck { Deck, Move }
-import ./hull { Hull, Particulars }
+import ./hull { Flotation, Hull, Particulars, Waterline }
 import ./logbook { keeps_readings, Logbook, Pendulum, Reading, Reason }
 import ./outcome { Outcome }
 import ./readiness
@@ -10,8 +11,13 @@ import ./screening
 import ./survey { Survey }
 import ./units { Label, Load, Mark, Name, Position, Tolerance }
 
+const max_runs = 10
+
+// ABANDON goes back to preparing, though the weights may still have to come home.
 pub type Stage = preparing | moving | finished(Outcome)
 
+// The deck and the logbook are the present run's. Its moves start with those that took the last
+// run's weights home.
 pub type Inclining {
   pub readonly ship: Label,
   pub readonly stage: Stage = :preparing,
@@ -19,27 +25,14 @@ pub type Inclining {
   pub readonly survey: Survey = Survey(),
   pub readonly deck: Deck = Deck(),
   pub readonly logbook: Logbook = Logbook(),
+  pub readonly abandoned: List<AbandonedRun> = [],
 }
   claim every method except [hull_to_edit, survey_to_edit] { may_become(old self, self) }
 
 // What one command may do to a test. State.rules has this proved of every change that's saved.
 pub spec fn may_become(before: Inclining, after: Inclining) -> Bool {
-  // There's no way back from BEGIN, which fixes the tolerance and the number of pendulums.
-  stays_begun = before.stage is :preparing
-    or (after.stage is not :preparing
-      and after.logbook.tolerance == before.logbook.tolerance
-      and after.logbook.pendulums.size == before.logbook.pendulums.size)
-
-  // Once the moves have begun, a weight goes nowhere except by a move from where it stands.
-  moves_from_its_place = before.stage is :preparing
-    or after.deck == before.deck
-    or (after.deck.moves.last() is some(move) and deck.is_one_move(before.deck, after.deck, move))
-
   // No weight is put over the side, by a move or by a correction to the hull.
   stays_aboard = not has_weights_aboard(before) or has_weights_aboard(after)
-
-  // No reading is erased or altered, and no rejection is undone or reworded.
-  keeps_record = keeps_readings(before.logbook.readings, after.logbook.readings)
 
   result_is_earned_and_final = if before.stage is :finished(_) {
     identical(after, before)
@@ -47,11 +40,57 @@ pub spec fn may_become(before: Inclining, after: Inclining) -> Bool {
     after.stage is not :finished(_) or has_earned_result(after)
   }
 
-  stays_begun
-    and moves_from_its_place
+  (continues_run(before, after) or is_abandonment(before, after))
     and stays_aboard
-    and keeps_record
     and result_is_earned_and_final
+}
+
+spec fn continues_run(before: Inclining, after: Inclining) -> Bool {
+  // BEGIN fixes the run's tolerance and its number of pendulums.
+  stays_begun = before.stage is :preparing
+    or (after.stage is not :preparing
+      and after.logbook.tolerance == before.logbook.tolerance
+      and after.logbook.pendulums.size == before.logbook.pendulums.size)
+
+  // From BEGIN until they're all home after ABANDON, a weight goes nowhere except by a move from
+  // where it stands. At other times, every weight stays home.
+  moves_from_its_place = if before.stage is :preparing and has_weights_home(before) {
+    has_weights_home(after) and after.deck.moves == before.deck.moves
+  } else {
+    after.deck == before.deck
+      or (after.deck.moves.last() is some(move) and deck.is_one_move(before.deck, after.deck, move))
+  }
+
+  // A run starts with the weights home, and no reading is taken before it.
+  starts_afresh = before.stage is not :preparing
+    or (after.logbook.readings == before.logbook.readings
+      and (after.stage is :preparing or has_weights_home(after)))
+
+  // No reading is erased or altered, no rejection is undone or reworded, and nothing changes in an
+  // abandoned run.
+  keeps_record = keeps_readings(before.logbook.readings, after.logbook.readings)
+    and after.abandoned == before.abandoned
+
+  stays_begun and moves_from_its_place and starts_afresh and keeps_record
+}
+
+// The run under way is kept just as it stood, after those before it. No weight moves, and the next
+// run has none of its moves or readings.
+pub spec fn is_abandonment(before: Inclining, after: Inclining) -> Bool {
+  run = after.abandoned.last() else return false
+  before.stage is :moving
+    and after.stage is :preparing
+    and after.abandoned == before.abandoned + [run]
+    and before.hull.waterline == run.waterline
+    and run.deck == before.deck
+    and run.logbook == before.logbook
+    and after.deck.weights == before.deck.weights
+    and after.deck.moves.is_empty()
+    and after.logbook.readings.is_empty()
+}
+
+spec fn has_weights_home(inclining: Inclining) -> Bool {
+  every weight in inclining.deck.weights { weight.at == weight.start.tcg }
 }
 
 spec fn has_weights_aboard(inclining: Inclining) -> Bool {
@@ -104,6 +143,15 @@ fn Inclining.check_moving(self) {
   if @stage is :preparing { fail Refusal(:early, "BEGIN the moves first") }
 }
 
+// Returns whether an abandoned run has left a weight that isn't home yet.
+pub fn Inclining.is_returning(self) -> Bool { @stage is :preparing and not @deck.is_as_started() }
+
+fn Inclining.check_returned(self) {
+  if @is_returning() {
+    fail Refusal(:early, "MOVE every weight back to where it started first")
+  }
+}
+
 // ## Preparing
 
 // The hull and the survey play no part in judging a reading, so they can be corrected after BEGIN.
@@ -131,13 +179,21 @@ pub fn Inclining.set_particulars(edit self, particulars: Particulars) {
   @hull.set_particulars(particulars)
 }
 
+pub fn Inclining.set_waterline(edit self, waterline: Waterline) -> Flotation {
+  @check_unfinished()
+  @check_returned()
+  @hull.set_waterline(waterline)
+}
+
 pub fn Inclining.add_weight(edit self, name: Name, start: Load) {
   @check_preparing()
+  @check_returned()
   @deck.add(name, start, @hull.breadth())
 }
 
 pub fn Inclining.drop_weight(edit self, name: Name) {
   @check_preparing()
+  @check_returned()
   @deck.drop(name)
 }
 
@@ -160,6 +216,7 @@ pub fn Inclining.set_tolerance(edit self, tolerance: Tolerance) {
 
 pub fn Inclining.begin(edit self) {
   if @stage is not :preparing { fail Refusal(:late, "the moves have already begun") }
+  @check_returned()
   _ = @hull.flotation()
   if not @survey.is_complete { fail Refusal(:early, "end the survey with SURVEYED first") }
   if @deck.weights.is_empty() { fail Refusal(:early, "enter a WEIGHT first") }
@@ -169,13 +226,17 @@ pub fn Inclining.begin(edit self) {
 
 // ## The moves
 
-// Moves and readings are numbered together, from 1.
-pub fn Inclining.next_step(self) -> Int { @deck.moves.size + @logbook.readings.size + 1 }
+// Moves and readings are numbered together, from 1 and on through every run.
+pub fn Inclining.next_step(self) -> Int {
+  @abandoned.sum(run => run.steps()) + @deck.moves.size + @logbook.readings.size + 1
+}
 
 pub fn Inclining.move_weight(edit self, weight: Name, from: Position, to: Position) {
-  @check_moving()
-  if @logbook.readings.is_empty() {
-    fail Refusal(:early, "READ the pendulums before the first move")
+  if not @is_returning() {
+    @check_moving()
+    if @logbook.readings.is_empty() {
+      fail Refusal(:early, "READ the pendulums before the first move")
+    }
   }
 
   @deck.shift(Move { step: @next_step(), weight, from, to }, @hull.breadth())
@@ -210,6 +271,10 @@ pub fn Inclining.strike(edit self, step: Int, remark: Label) {
   }
 
   @check_moving()
+  if @abandoned.any(run => run.has_reading(step)) {
+    fail Refusal(:late, "reading {step} belongs to an abandoned run")
+  }
+
   @logbook.reject(step, Reason { cause: :struck, detail: remark })
   reject_suspects(edit @logbook)
 }
@@ -223,6 +288,24 @@ fn reject_suspects(edit logbook: Logbook) {
     if suspects.is_empty() { return }
     for suspect in suspects { logbook.reject(suspect.step, suspect.reason) }
   }
+}
+
+// ## Abandoning a run
+
+pub fn Inclining.can_abandon(self) -> Bool { @stage is :moving and @abandoned.size + 1 < max_runs }
+
+pub fn Inclining.abandon(edit self, remark: Label) {
+  claim succeeds == (old @stage is :moving and old @abandoned.size < 9)
+
+  @check_unfinished()
+  if @stage is :preparing { fail Refusal(:early, "no run is under way") }
+  if not @can_abandon() { fail Refusal(:full, "a test may have {max_runs} runs") }
+
+  waterline = @hull.waterline else panic("BEGIN needs the drafts")
+  @abandoned.push(AbandonedRun { remark, waterline, deck: @deck, logbook: @logbook })
+  @deck.clear_moves()
+  @logbook.clear_readings()
+  @stage = :preparing
 }
 
 // ## The result

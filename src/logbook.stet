@@ -1,4 +1,4 @@
-// The pendulums and their readings. A reading may be rejected, but it's never removed.
+// The pendulums and one run's readings. A reading may be rejected, but it stays with its run.
 import server/store
 import ./deck { Arrangement, check_on_deck, Deck }
 import ./refusal { Refusal }
@@ -91,6 +91,8 @@ pub fn Logbook.record(edit self, reading: Reading) {
 
   @readings.push(reading)
 }
+
+pub fn Logbook.clear_readings(edit self) { @readings = [] }
 
 pub fn Logbook.read_usage(self, step: Int) -> Text {
   "READ {step} " + @pendulums.map(pendulum => "<{pendulum.name}>").join(" ")

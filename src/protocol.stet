@@ -37,6 +37,7 @@ pub type Command =
   | move(weight: Name, from: Position, to: Position)
   | read(step: Int, marks: List<Mark>)
   | strike(step: Int, remark: Label)
+  | abandon(remark: Label)
   | finish
 
 pub table Verb | arguments: Str                            | purpose: Str {
@@ -57,6 +58,7 @@ pub table Verb | arguments: Str                            | purpose: Str {
   move         | "<weight> <from-TCG> <to-TCG>"            | "record a move across the deck"
   read         | "<step> <mm>..."                          | "give each pendulum's mark on its batten"
   strike       | "<step> <remark>"                         | "reject a reading yourself"
+  abandon      | "<remark>"                                | "end this run with no result, to try again"
   finish       | ""                                        | "get the result, which is final"
   deck         | ""                                        | "show where the weights stand"
   report       | ""                                        | "show the whole test"
@@ -145,6 +147,7 @@ fn parse_command(verb: Verb, words: [Str]) -> Command {
     (:move, [weight, from, to]) => :move(name(weight), position(from), position(to))
     (:read, [number, _, ..]) => :read(step(number), words[1..].map(word => mark(word)))
     (:strike, [number, _, ..]) => :strike(step(number), label(words[1..]))
+    (:abandon, [_, ..]) => :abandon(label(words))
     (:finish, []) => :finish
     else => fail Refusal(:usage, "write {verb.usage()}")
   }

@@ -39,6 +39,7 @@ pub State is saved_state.Stored {
           (none, some(now)) => now.stage is :preparing
             and now.deck.weights.is_empty()
             and now.logbook.readings.is_empty()
+            and now.abandoned.is_empty()
           (earlier, none) => earlier is none
         }
       }

@@ -1,0 +1,104 @@
+import ./barge {
+  after, calm, drafts, example_result, example_through, inclined, prepared_lines, send, send_all,
+  steady_run,
+}
+import ./guide
+import ./inclining { Inclining }
+import ./report
+
+const begin_again: List<Text> = ["SURVEYED", drafts, "BEGIN"]
+
+fn expect_refused(edit inclining: Inclining, code: Str, lines: [Text]) {
+  for line in lines { expect send(edit inclining, line).words().get(1) == code }
+}
+
+test "after a wind, the weights go home and the next run gives the result" {
+  var inclining = example_through(5)
+  expect send(edit inclining, "ABANDON the wind got up") == "OK run 1 is abandoned"
+  expect report.weights(inclining.deck)[1..].map(line => copy line.cut_last(' ').1)
+    == [some("5.000"), some("5.000"), some("5.000"), some("5.000")]
+  expect guide.next_step(inclining) == "MOVE a 5.000 -5.000"
+  expect_refused(edit inclining, "elsewhere", ["MOVE a -5 5"])
+  expect_refused(edit inclining, "early", [
+    "READ 6 700 460",
+    drafts,
+    "WEIGHT e 1 30 0 4",
+    "DROP WEIGHT c",
+    "BEGIN",
+    "STRIKE 3 doubtful",
+    "FINISH",
+    "ABANDON again",
+  ])
+
+  expect send(edit inclining, "MOVE a 5 -5").starts_with("OK step 6:")
+  expect send(edit inclining, "MOVE b 5 -5").starts_with("OK step 7:")
+  expect_refused(edit inclining, "early", [
+    "MOVE a -5 5", "READ 8 510 308", "STRIKE 3 doubtful", "FINISH", "ABANDON again",
+  ])
+
+  send_all(edit inclining, begin_again)
+  expect guide.next_step(inclining).starts_with("READ 8 ")
+  expect_refused(edit inclining, "stale", ["READ 1 510 308"])
+  expect_refused(edit inclining, "early", ["MOVE a -5 5"])
+  steady_run(edit inclining)
+  expect inclining.logbook.readings.all(reading => reading.counts())
+  expect send(edit inclining, "FINISH") == example_result
+  expect_refused(edit inclining, "late", ["ABANDON too late"])
+}
+
+test "only a run that's under way can be abandoned, and only with a remark" {
+  var inclining = after(prepared_lines)
+  expect send(edit inclining, "ABANDON rain") == "ERR early no run is under way"
+  send_all(edit inclining, ["BEGIN"])
+  expect send(edit inclining, "ABANDON") == "ERR usage write ABANDON <remark>"
+  expect_refused(edit inclining, "usage", ["ABANDON {"x".repeat(121)}"])
+  send_all(edit inclining, ["ABANDON {"x".repeat(120)}"] + begin_again + ["READ 1 500 300"])
+}
+
+test "on the way home, any move is accepted, and so is an entry that doesn't need the weights" {
+  var inclining = inclined(calm[..2])
+  send_all(edit inclining, [
+    "ABANDON rain", "MOVE c 5 0", "MOVE a 5 -5", "TOLERANCE 3", "PENDULUM mid 3",
+    "DROP PENDULUM aft",
+  ])
+  expect guide.next_step(inclining) == "MOVE c 0.000 5.000"
+
+  // AFLOAT would be refused, so the prompt doesn't offer it yet.
+  send_all(edit inclining, ["DROP ROW 1.5", "DROP ROW 2", "ROW 3 2214 5.5 30 30 36.9"])
+  expect guide.next_step(inclining) == "MOVE c 0.000 5.000"
+}
+
+test "a run that could have finished lends the next one nothing" {
+  var inclining = example_through(19)
+  expect guide.next_step(inclining).starts_with("FINISH")
+  send_all(edit inclining, ["ABANDON a barge was alongside"] + begin_again + ["READ 20 510 308"])
+  expect_refused(edit inclining, "early", ["FINISH"])
+  expect send(edit inclining, "STRIKE 3 doubtful")
+    == "ERR late reading 3 belongs to an abandoned run"
+  expect_refused(edit inclining, "late", ["STRIKE 7 doubtful"])
+  expect_refused(edit inclining, "missing", ["STRIKE 2 a move"])
+  steady_run(edit inclining)
+  expect send(edit inclining, "FINISH") == example_result
+}
+
+test "an abandoned run doesn't restrict the hull, but a weight that's still away does" {
+  var inclining =
+    after(prepared_lines + ["BEGIN", "READ 1 500 300", "MOVE a -5 6", "READ 3 610 388"])
+  narrower = "HULL 60 11.999 1.025"
+  var away = copy inclining
+  send_all(edit away, ["ABANDON wrong breadth"])
+  expect_refused(edit away, "implausible", [narrower])
+
+  send_all(edit inclining, ["MOVE a 6 -5"])
+  expect_refused(edit inclining, "implausible", [narrower])
+  send_all(edit inclining, ["ABANDON wrong breadth", narrower] + begin_again + [narrower])
+}
+
+test "a test may have ten runs, and the tenth can still give the result" {
+  var inclining = example_through(1)
+  for _ in 0..9 { send_all(edit inclining, ["ABANDON rain"] + begin_again) }
+  expect send(edit inclining, "ABANDON rain") == "ERR full a test may have 10 runs"
+  steady_run(edit inclining)
+  expect send(edit inclining, "FINISH") == example_result
+  expect_refused(edit inclining, "late", ["ABANDON rain"])
+}
