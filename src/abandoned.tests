@@ -79,6 +79,13 @@ test "a run that could have finished lends the next one nothing" {
   expect_refused(edit inclining, "missing", ["STRIKE 2 a move"])
   steady_run(edit inclining)
   expect send(edit inclining, "FINISH") == example_result
+  for line in [
+    "remark: a barge was alongside",
+    "reading 7 is rejected; wind suspected: fore hung 11.7 mm to starboard of the line",
+    "reading 14 is rejected; taut mooring suspected: fore hung 18.5 mm to starboard of the line",
+  ] {
+    expect report.lines(inclining).has(line)
+  }
 }
 
 test "an abandoned run doesn't restrict the hull, but a weight that's still away does" {

@@ -28,6 +28,7 @@ pub fn show(saved: State, access: Access, view: View) -> Answer {
   claim succeeds == (saved.stored(access.id) is not none)
   claim if succeeds and view is :report and saved.stored(access.id) is some(stored) {
     report.gives_every_reason(result.details, stored.logbook)
+      and every run in stored.abandoned { report.gives_every_reason(result.details, run.logbook) }
   }
 
   inclining = saved.find(access)

@@ -1,7 +1,8 @@
 // Writes up a test. Until the result is issued, the report has only what was entered and rejected.
+import ./abandoned { AbandonedRun }
 import ./deck { Deck, Move }
 import ./fit { Fit }
-import ./hull { Hull }
+import ./hull { Hull, Waterline }
 import ./inclining { Inclining }
 import ./layout { columns }
 import ./logbook { Logbook, Pendulum, Reading, Reason }
@@ -21,13 +22,20 @@ pub spec fn gives_every_reason(written: [Text], logbook: Logbook) -> Bool {
 
 pub fn lines(inclining: Inclining) -> List<Text> {
   claim gives_every_reason(result, inclining.logbook)
+  claim every run in inclining.abandoned { gives_every_reason(result, run.logbook) }
+
+  earlier_runs(inclining) + present_run(inclining)
+}
+
+fn present_run(inclining: Inclining) -> List<Text> {
+  claim gives_every_reason(result, inclining.logbook)
 
   entered = section("Hull", particulars(inclining.hull))
     + section("Flotation table", flotation_table(inclining.hull))
     + section("Survey", items(inclining.survey))
     + section("Test weights", weights(inclining.deck))
     + section("Pendulums", pendulums(inclining.logbook))
-    + section("Moves and readings", steps(inclining.deck, inclining.logbook))
+    + section("Moves and readings", steps(inclining.deck, inclining.logbook, is_fitted: true))
   rejected = section("Rejected readings", rejections(inclining.logbook))
   entered + rejected + section("Result", match inclining.stage {
     :finished(issued) => results(issued)
@@ -56,17 +64,17 @@ fn load_row(name: Str, load: Load) -> List<Text> {
 
 fn particulars(hull: Hull) -> List<Text> {
   given = hull.particulars else return []
-  var body: List<Text> = [
+  body: List<Text> = [
     "{given.length} m by {given.breadth} m, tabled in water of {given.density} t/m3",
   ]
-  if hull.waterline is some(water) {
-    body.push(
-      "drafts {water.aft} m aft and {water.forward} m forward, in water of {water.density} t/m3"
-    )
-    body.push("list {water.list} degrees to starboard")
-  }
+  if hull.waterline is some(water) { body + drafts(water) } else { body }
+}
 
-  body
+fn drafts(water: Waterline) -> List<Text> {
+  [
+    "drafts {water.aft} m aft and {water.forward} m forward, in water of {water.density} t/m3",
+    "list {water.list} degrees to starboard",
+  ]
 }
 
 fn flotation_table(hull: Hull) -> List<Text> {
@@ -88,9 +96,9 @@ fn items(survey: Survey) -> List<Text> {
   }))
 }
 
-pub fn weights(deck: Deck) -> List<Text> {
+pub fn weights(deck: Deck, place_heading: Str = "now at m") -> List<Text> {
   tabulate(
-    ["weight"] + load_heading + ["now at m"],
+    ["weight"] + load_heading + [place_heading],
     deck.weights.map(weight => load_row(weight.name, weight.start) + ["{weight.at}"]),
   )
 }
@@ -102,14 +110,22 @@ fn pendulums(logbook: Logbook) -> List<Text> {
 
 // ## The moves
 
-fn steps(deck: Deck, logbook: Logbook) -> List<Text> {
+// A run starts with a reading, so any moves before that took the last run's weights home.
+fn is_move_home(move: Move, logbook: Logbook) -> Bool {
+  first = logbook.readings.first() else return true
+  move.step < first.step
+}
+
+fn steps(deck: Deck, logbook: Logbook, is_fitted: Bool) -> List<Text> {
   counted = logbook.counted()
-  line = if counted.is_empty() { none } else { some(Fit(counted)) }
-  rows = deck.moves.map(move => (move.step, move_row(move)))
+  line = if is_fitted and not counted.is_empty() { some(Fit(counted)) } else { none }
+  fit_heading: List<Text> = if is_fitted { ["tilt deg", "off line mm"] } else { [] }
+  own_moves = deck.moves.filter(move => not is_move_home(move, logbook))
+  rows = own_moves.map(move => (move.step, move_row(move)))
     + logbook.readings.map(reading => (reading.step, reading_row(reading, line, logbook.pendulums)))
   marks = logbook.pendulums.map(pendulum => "{pendulum.name} mm")
   tabulate(
-    ["step", "moment t.m"] + marks + ["tilt deg", "off line mm"],
+    ["step", "moment t.m"] + marks + fit_heading,
     rows.sorted_by(row => row.0).map(row => row.1),
   )
 }
@@ -143,6 +159,43 @@ fn rejections(logbook: Logbook) -> List<Text> {
 
 pub fn rejection(reading: Reading, reason: Reason) -> Text {
   "reading {reading.step} is rejected; {reason.text()}"
+}
+
+// ## Abandoned runs
+
+// Returns nothing for a test that has never been abandoned.
+fn earlier_runs(inclining: Inclining) -> List<Text> {
+  claim every run in inclining.abandoned { gives_every_reason(result, run.logbook) }
+
+  var written = List<Text>()
+  for i, run in inclining.abandoned {
+    written += abandoned_run(i + 1, run)
+    written += match inclining.abandoned.get(i + 1) {
+      some(next) => moves_home(i + 1, next.deck, next.logbook)
+      none =>
+        moves_home(i + 1, inclining.deck, inclining.logbook) + ["== Run {i + 2}, the present one"]
+    }
+  }
+
+  written
+}
+
+// This is given nothing else of the test, so that nothing later can change what it shows.
+fn abandoned_run(number: Int, run: AbandonedRun) -> List<Text> {
+  claim gives_every_reason(result, run.logbook)
+
+  section("Run {number}, abandoned", ["remark: {run.remark}"] + drafts(run.waterline))
+    + section("Run {number}: test weights", weights(run.deck, "left at m"))
+    + section("Run {number}: pendulums", pendulums(run.logbook))
+    + section("Run {number}: moves and readings", steps(run.deck, run.logbook, is_fitted: false))
+    + section("Run {number}: rejected readings", rejections(run.logbook))
+}
+
+// The deck and the logbook are those of the next run.
+fn moves_home(number: Int, deck: Deck, logbook: Logbook) -> List<Text> {
+  moves = deck.moves.filter(move => is_move_home(move, logbook))
+  if moves.is_empty() { return [] }
+  section("Moves home after run {number}", moves.flat_map(move => move_row(move)))
 }
 
 // ## The result

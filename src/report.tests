@@ -1,4 +1,4 @@
-import ./barge { after, calm, inclined, prepared_lines, send_all }
+import ./barge { after, calm, example_through, inclined, prepared_lines, send_all }
 
 test "a finished test's report" {
   var inclining = after(
@@ -91,4 +91,87 @@ test "a report gives away no result before it's issued" {
 
 test "a new test has a report too" {
   expect lines(after([])).first_items(2) == ["== Hull", "none"]
+}
+
+test "abandoned runs come first, in order, each followed by its moves home" {
+  var inclining = example_through(7)
+  send_all(edit inclining, [
+    "ABANDON the wind got up",
+    "MOVE b 5 -5",
+    "DROP WEIGHT b",
+    "DROP WEIGHT d",
+    "DROP PENDULUM aft",
+    "PENDULUM fore 6",
+    "TOLERANCE 3",
+    "SURVEYED",
+    "AFLOAT 2.03 1.93 1.02 0",
+    "BEGIN",
+    "READ 9 510",
+    "MOVE c 5 0",
+    "STRIKE 9 a tug went by",
+    "ABANDON rain",
+    "MOVE c 0 5",
+    "SURVEYED",
+    "AFLOAT 2 2 1 0",
+    "BEGIN",
+    "READ 12 500",
+  ])
+  (earlier, present) = lines(inclining).join("\n").cut_text("\n== Hull\n")
+  expect earlier == """
+    == Run 1, abandoned
+    remark: the wind got up
+    drafts 2.050 m aft and 1.950 m forward, in water of 1.0250 t/m3
+    list 0.20 degrees to starboard
+    == Run 1: test weights
+    weight  tonnes   LCG m   TCG m  VCG m  left at m
+    a        7.380  28.000  -5.000  4.500     -5.000
+    b        7.380  32.000  -5.000  4.500      5.000
+    c        7.380  26.000   5.000  4.500      5.000
+    d        7.380  34.000   5.000  4.500      5.000
+    == Run 1: pendulums
+    fore is 5.000 m long
+    aft is 4.000 m long
+    a mark may be 2.0 mm off the line
+    == Run 1: moves and readings
+    step                           moment t.m  fore mm  aft mm
+    1 reading                           0.000    500.0   300.0
+    2 move a from -5.000 to 5.000
+    3 reading                          73.800    601.0   380.0
+    4 move b from -5.000 to 5.000
+    5 reading                         147.600    700.0   459.0
+    6 move a from 5.000 to -5.000
+    7 reading, REJECTED                73.800    612.0   390.0
+    == Run 1: rejected readings
+    reading 7 is rejected; wind suspected: fore hung 11.7 mm to starboard of the line
+    == Moves home after run 1
+    8 move b from 5.000 to -5.000
+    == Run 2, abandoned
+    remark: rain
+    drafts 2.030 m aft and 1.930 m forward, in water of 1.0200 t/m3
+    list 0.00 degrees to starboard
+    == Run 2: test weights
+    weight  tonnes   LCG m   TCG m  VCG m  left at m
+    a        7.380  28.000  -5.000  4.500     -5.000
+    c        7.380  26.000   5.000  4.500      0.000
+    == Run 2: pendulums
+    fore is 6.000 m long
+    a mark may be 3.0 mm off the line
+    == Run 2: moves and readings
+    step                           moment t.m  fore mm
+    9 reading, REJECTED                 0.000    510.0
+    10 move c from 5.000 to 0.000
+    == Run 2: rejected readings
+    reading 9 is rejected; struck by the architect: a tug went by
+    == Moves home after run 2
+    11 move c from 0.000 to 5.000
+    == Run 3, the present one
+    """
+  expect present?.cut_text("== Moves and readings\n").1 == """
+    step        moment t.m  fore mm  tilt deg  off line mm
+    12 reading       0.000    500.0      0.00          0.0
+    == Rejected readings
+    none
+    == Result
+    not issued
+    """
 }
