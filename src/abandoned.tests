@@ -36,7 +36,10 @@ test "after a wind, the weights go home and the next run gives the result" {
     "MOVE a -5 5", "READ 8 510 308", "STRIKE 3 doubtful", "FINISH", "ABANDON again",
   ])
 
-  send_all(edit inclining, begin_again)
+  expect_refused(edit inclining, "early", ["BEGIN"])
+  send_all(edit inclining, [drafts])
+  expect send(edit inclining, "BEGIN") == "ERR early end the survey with SURVEYED first"
+  send_all(edit inclining, ["SURVEYED", "BEGIN"])
   expect guide.next_step(inclining).starts_with("READ 8 ")
   expect_refused(edit inclining, "stale", ["READ 1 510 308"])
   expect_refused(edit inclining, "early", ["MOVE a -5 5"])
@@ -108,4 +111,64 @@ test "a test may have ten runs, and the tenth can still give the result" {
   steady_run(edit inclining)
   expect send(edit inclining, "FINISH") == example_result
   expect_refused(edit inclining, "late", ["ABANDON rain"])
+}
+
+// ## Between runs
+
+test "the prompts ask for the survey, any weight or pendulum that's lacking, and the drafts last" {
+  var inclining = inclined([0]), asked = List<Text>()
+  send_all(edit inclining, ["ABANDON rain", "DROP PENDULUM fore", "DROP PENDULUM aft"])
+  for weight in ["a", "b", "c", "d"] { send_all(edit inclining, ["DROP WEIGHT {weight}"]) }
+  for line in ["SURVEYED", "WEIGHT a 9 30 5 4", "PENDULUM mid 3", drafts, "BEGIN"] {
+    expect guide.next_step(inclining).cut(' ').0 == line.cut(' ').0
+    send_all(edit inclining, [line])
+  }
+}
+
+test "a SURVEYED on the way home counts, and an entry that's refused counts for nothing" {
+  var inclining = inclined(calm[..2])
+  send_all(edit inclining, ["ABANDON rain", "SURVEYED", "MOVE a 5 -5"])
+  expect_refused(edit inclining, "early", ["AFLOAT 9 9 1.025 0", "BEGIN"])
+  send_all(edit inclining, [drafts])
+  expect_refused(edit inclining, "exists", ["WEIGHT a 1 30 0 4"])
+  expect_refused(edit inclining, "missing", ["DROP WEIGHT e"])
+  send_all(edit inclining, ["BEGIN"])
+}
+
+test "a change of weights calls for new drafts, even if it's taken back" {
+  var inclining = inclined([0])
+  send_all(edit inclining, ["ABANDON rain", "SURVEYED"])
+  for line in ["WEIGHT e 1 30 0 4", "DROP WEIGHT e"] {
+    send_all(edit inclining, [drafts, line])
+    expect send(edit inclining, "BEGIN") == "ERR early enter this run's drafts with AFLOAT first"
+  }
+}
+
+fn first_run_of(inclining: Inclining) -> List<Text> {
+  written = report.lines(inclining)
+  end = written.find_where(line => line.starts_with("reading 7 is")) else panic("it was rejected")
+  copy written[..=end]
+}
+
+test "the next run may have other weights, pendulums and tolerance, and needs no old repeat" {
+  var inclining = example_through(7)
+  send_all(edit inclining, ["ABANDON the crane is wanted elsewhere"])
+  shown = first_run_of(inclining)
+  send_all(edit inclining, [
+    "MOVE b 5 -5",
+    "SURVEYED",
+    drafts,
+    "DROP WEIGHT b",
+    "DROP WEIGHT d",
+    "DROP PENDULUM aft",
+    "TOLERANCE 3",
+  ])
+  expect_refused(edit inclining, "early", ["BEGIN"])
+  expect guide.next_step(inclining).starts_with("AFLOAT ")
+
+  send_all(edit inclining, ["AFLOAT 2.03 1.93 1.025 0.2", "BEGIN"])
+  steady_run(edit inclining)
+  expect send(edit inclining, "FINISH")
+    == "OK the empty ship weighs 1402.000 t; LCG 30.292 m, TCG 0.009 m, VCG 4.531 m"
+  expect first_run_of(inclining) == shown
 }

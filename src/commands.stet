@@ -24,6 +24,13 @@ pub fn run(edit inclining: Inclining, command: Command) -> Answer {
       and inclining.abandoned == old inclining.abandoned
   }
 
+  // Only AFLOAT gives fresh drafts, and only SURVEYED completes the survey.
+  claim if old inclining.has_stale_drafts and not inclining.has_stale_drafts {
+    command is :afloat(waterline) and inclining.hull.waterline == waterline
+  }
+
+  claim if inclining.survey.is_complete { old inclining.survey.is_complete or command is :surveyed }
+
   // A reading has the marks that were sent, and a struck one has the remark.
   claim if succeeds and command is :read(_, marks) {
     inclining.logbook.readings.get(old inclining.logbook.readings.size) is some(taken)

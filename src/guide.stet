@@ -32,6 +32,7 @@ fn preparation(inclining: Inclining) -> Text? {
   if hull.waterline is none { return "{Verb.afloat.usage()} once every ROW is in" }
   _ = hull.flotation() catch refusal { return "ROW or AFLOAT, since {refusal.message}" }
   if not inclining.survey.is_complete {
+    if not inclining.is_first_run() { return "SURVEYED once the survey has what's aboard now" }
     return "{Verb.remove.usage()}, ADD or TANK for each item, and then SURVEYED"
   }
 
@@ -41,6 +42,10 @@ fn preparation(inclining: Inclining) -> Text? {
 
   if inclining.logbook.pendulums.is_empty() {
     return "{Verb.pendulum.usage()} once every WEIGHT is in"
+  }
+
+  if inclining.has_stale_drafts {
+    return "{Verb.afloat.usage()} as she floats now, with this run's weights aboard"
   }
 
   if inclining.stage is :preparing { "BEGIN once every WEIGHT and PENDULUM is in" } else { none }

@@ -26,6 +26,8 @@ pub type Inclining {
   pub readonly deck: Deck = Deck(),
   pub readonly logbook: Logbook = Logbook(),
   pub readonly abandoned: List<AbandonedRun> = [],
+  // They're from before ABANDON, or for other weights.
+  pub readonly has_stale_drafts: Bool = false,
 }
   claim every method except [hull_to_edit, survey_to_edit] { may_become(old self, self) }
 
@@ -61,21 +63,31 @@ spec fn continues_run(before: Inclining, after: Inclining) -> Bool {
       or (after.deck.moves.last() is some(move) and deck.is_one_move(before.deck, after.deck, move))
   }
 
-  // A run starts with the weights home, and no reading is taken before it.
+  // After the first run, any change to the weights calls for new drafts, taken with them home.
+  renews_drafts = if not before.abandoned.is_empty()
+      and starting_loads(after) != starting_loads(before) {
+    after.has_stale_drafts
+  } else {
+    after.has_stale_drafts == before.has_stale_drafts
+      or (before.has_stale_drafts and has_weights_home(before))
+  }
+
+  // A run starts with the weights home, a survey and fresh drafts, and no reading is taken before.
   starts_afresh = before.stage is not :preparing
     or (after.logbook.readings == before.logbook.readings
-      and (after.stage is :preparing or has_weights_home(after)))
+      and (after.stage is :preparing
+        or (has_weights_home(after) and after.survey.is_complete and not after.has_stale_drafts)))
 
   // No reading is erased or altered, no rejection is undone or reworded, and nothing changes in an
   // abandoned run.
   keeps_record = keeps_readings(before.logbook.readings, after.logbook.readings)
     and after.abandoned == before.abandoned
 
-  stays_begun and moves_from_its_place and starts_afresh and keeps_record
+  stays_begun and moves_from_its_place and renews_drafts and starts_afresh and keeps_record
 }
 
 // The run under way is kept just as it stood, after those before it. No weight moves, and the next
-// run has none of its moves or readings.
+// run has none of its moves or readings, and needs its own survey and drafts.
 pub spec fn is_abandonment(before: Inclining, after: Inclining) -> Bool {
   run = after.abandoned.last() else return false
   before.stage is :moving
@@ -87,6 +99,12 @@ pub spec fn is_abandonment(before: Inclining, after: Inclining) -> Bool {
     and after.deck.weights == before.deck.weights
     and after.deck.moves.is_empty()
     and after.logbook.readings.is_empty()
+    and not after.survey.is_complete
+    and after.has_stale_drafts
+}
+
+spec fn starting_loads(inclining: Inclining) -> [Load] {
+  inclining.deck.weights.map(weight => weight.start)
 }
 
 spec fn has_weights_home(inclining: Inclining) -> Bool {
@@ -143,6 +161,8 @@ fn Inclining.check_moving(self) {
   if @stage is :preparing { fail Refusal(:early, "BEGIN the moves first") }
 }
 
+pub fn Inclining.is_first_run(self) -> Bool { @abandoned.is_empty() }
+
 // Returns whether an abandoned run has left a weight that isn't home yet.
 pub fn Inclining.is_returning(self) -> Bool { @stage is :preparing and not @deck.is_as_started() }
 
@@ -182,19 +202,24 @@ pub fn Inclining.set_particulars(edit self, particulars: Particulars) {
 pub fn Inclining.set_waterline(edit self, waterline: Waterline) -> Flotation {
   @check_unfinished()
   @check_returned()
-  @hull.set_waterline(waterline)
+  flotation = @hull.set_waterline(waterline)
+  @has_stale_drafts = false
+  flotation
 }
 
+// Only for the first run may the drafts be entered before the weights.
 pub fn Inclining.add_weight(edit self, name: Name, start: Load) {
   @check_preparing()
   @check_returned()
   @deck.add(name, start, @hull.breadth())
+  @has_stale_drafts = not @is_first_run()
 }
 
 pub fn Inclining.drop_weight(edit self, name: Name) {
   @check_preparing()
   @check_returned()
   @deck.drop(name)
+  @has_stale_drafts = not @is_first_run()
 }
 
 // A pendulum's length can be corrected after BEGIN too.
@@ -221,6 +246,10 @@ pub fn Inclining.begin(edit self) {
   if not @survey.is_complete { fail Refusal(:early, "end the survey with SURVEYED first") }
   if @deck.weights.is_empty() { fail Refusal(:early, "enter a WEIGHT first") }
   if @logbook.pendulums.is_empty() { fail Refusal(:early, "enter a PENDULUM first") }
+  if @has_stale_drafts {
+    fail Refusal(:early, "enter this run's drafts with AFLOAT first")
+  }
+
   @stage = :moving
 }
 
@@ -305,6 +334,8 @@ pub fn Inclining.abandon(edit self, remark: Label) {
   @abandoned.push(AbandonedRun { remark, waterline, deck: @deck, logbook: @logbook })
   @deck.clear_moves()
   @logbook.clear_readings()
+  @survey.reopen()
+  @has_stale_drafts = true
   @stage = :preparing
 }
 

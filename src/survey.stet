@@ -35,6 +35,8 @@ pub fn Survey.drop(edit self, name: Name) {
 
 pub fn Survey.complete(edit self) { @is_complete = true }
 
+pub fn Survey.reopen(edit self) { @is_complete = false }
+
 pub fn Survey.free_surface(self) -> TonneMetres {
   @items.sum(item => match item.kind {
     :tank(free_surface) => TonneMetres(free_surface)
