@@ -1,6 +1,6 @@
 import ./barge {
-  after, calm, drafts, example_result, example_through, inclined, prepared_lines, send, send_all,
-  steady_run,
+  after, calm, drafts, example_before_readings, example_result, example_through, example_with,
+  inclined, prepared_lines, send, send_all, steady_run,
 }
 import ./guide
 import ./inclining { Inclining }
@@ -105,8 +105,7 @@ test "an abandoned run doesn't restrict the hull, but a weight that's still away
 }
 
 test "a test may have ten runs, and the tenth can still give the result" {
-  var inclining = example_through(1)
-  for _ in 0..9 { send_all(edit inclining, ["ABANDON rain"] + begin_again) }
+  var inclining = in_tenth_run(example_through(1))
   expect send(edit inclining, "ABANDON rain") == "ERR full a test may have 10 runs"
   steady_run(edit inclining)
   expect send(edit inclining, "FINISH") == example_result
@@ -171,4 +170,149 @@ test "the next run may have other weights, pendulums and tolerance, and needs no
   expect send(edit inclining, "FINISH")
     == "OK the empty ship weighs 1402.000 t; LCG 30.292 m, TCG 0.009 m, VCG 4.531 m"
   expect first_run_of(inclining) == shown
+}
+
+// ## When the prompts offer ABANDON
+
+const offer = "; or ABANDON <remark> to start again"
+
+// Returns that test just after the BEGIN of its tenth run.
+fn in_tenth_run(take inclining: Inclining) -> Inclining {
+  for _ in 0..9 { send_all(edit inclining, ["ABANDON rain"] + begin_again) }
+  inclining
+}
+
+// Five readings in a row are rejected, and no prompt names ABANDON before the last of them.
+fn read_in_a_breeze(edit inclining: Inclining) {
+  for line in [
+    "READ # 500 300", "MOVE a -5 5", "READ # 600 380", "MOVE b -5 5", "READ # 700 460",
+    "MOVE a 5 -5",
+  ] + List.filled(5, "READ # 610 388") {
+    expect not guide.next_step(inclining).contains("ABANDON")
+    send_all(edit inclining, [line.replace("#", "{inclining.next_step()}")])
+  }
+}
+
+test "in a breeze that stays, the fifth rejection brings the offer, and each run counts its own" {
+  var inclining = example_before_readings()
+  read_in_a_breeze(edit inclining)
+  prompt = guide.next_step(inclining)
+  expect prompt.starts_with("READ 12 <fore> <aft> to repeat reading 11") and prompt.ends_with(offer)
+
+  send_all(edit inclining, ["ABANDON the breeze stays"])
+  steady_run(edit inclining)
+  expect guide.next_step(inclining).starts_with("SURVEYED ")
+  send_all(edit inclining, begin_again)
+  var windy_again = copy inclining
+  read_in_a_breeze(edit windy_again)
+  expect guide.next_step(windy_again).ends_with(offer)
+
+  steady_run(edit inclining)
+  expect send(edit inclining, "FINISH") == example_result
+  for step in 7..=11 {
+    expect report.lines(inclining)
+      .has("reading {step} is rejected; wind suspected: fore hung 10.0 mm to starboard of the line")
+  }
+}
+
+test "the offer comes with a move for a repeat too, and ends once the repeat is in" {
+  var inclining = example_before_readings()
+  read_in_a_breeze(edit inclining)
+  send_all(edit inclining, ["MOVE b 5 -5"])
+  expect guide.next_step(inclining) == "MOVE b -5.000 5.000 to repeat reading 7{offer}"
+  send_all(edit inclining, ["MOVE b -5 5", "READ 14 600 380"])
+  expect guide.next_step(inclining) == "MOVE b 5.000 -5.000"
+}
+
+fn with_light_weights() -> Inclining {
+  example_with([
+    "WEIGHT a 0.5 28 -5 4.5",
+    "WEIGHT b 0.5 32 -5 4.5",
+    "WEIGHT c 0.5 26 5 4.5",
+    "WEIGHT d 0.5 34 5 4.5",
+  ])
+}
+
+test "weights that are too light bring the offer, and heavier ones need new drafts" {
+  var inclining = with_light_weights()
+  steady_run(edit inclining)
+  expect inclining.next_step() == 18
+  expect guide.next_step(inclining)
+    == "MOVE <weight> <from-TCG> <to-TCG> to starboard, since no counted reading has every "
+      + "pendulum 20.0 mm or more to starboard of upright{offer}"
+
+  send_all(edit inclining, [
+    "ABANDON too little tilt",
+    "SURVEYED",
+    drafts,
+    "WEIGHT e 14.76 30 -5 4.5",
+    "WEIGHT f 14.76 30 5 4.5",
+  ])
+  expect_refused(edit inclining, "early", ["BEGIN"])
+  send_all(edit inclining, ["AFLOAT 2.09 1.99 1.025 0.2", "BEGIN"])
+  expect guide.next_step(inclining).starts_with("READ 18 ")
+}
+
+test "in the tenth run, no prompt offers ABANDON" {
+  var windy = in_tenth_run(example_before_readings())
+  read_in_a_breeze(edit windy)
+  expect guide.next_step(windy).ends_with("STRIKE those")
+
+  var light = in_tenth_run(with_light_weights())
+  steady_run(edit light)
+  expect guide.next_step(light).ends_with("to starboard of upright")
+}
+
+// ## The quotas
+
+fn use_up_readings(edit inclining: Inclining) {
+  for _ in 0..200 {
+    send_all(edit inclining, ["READ {inclining.next_step()} 500 300"])
+  }
+}
+
+test "each run has its own readings, and only the last ends in NEW" {
+  var inclining = example_before_readings()
+  use_up_readings(edit inclining)
+  prompt = guide.next_step(inclining)
+  expect prompt.starts_with("ABANDON <remark> to start again") and not prompt.contains("NEW")
+  send_all(edit inclining, ["ABANDON out of readings"] + begin_again + ["READ 201 510 308"])
+  for _ in 0..8 { send_all(edit inclining, ["ABANDON rain"] + begin_again) }
+  expect_refused(edit inclining, "full", ["ABANDON rain"])
+
+  var spent = copy inclining
+  use_up_readings(edit spent)
+  expect send(edit spent, "READ 402 500 300") == "ERR full a run may have 200 readings"
+  expect guide.next_step(spent).starts_with("NEW <ship> to start again, since a run may have 200 ")
+
+  steady_run(edit inclining)
+  expect send(edit inclining, "FINISH") == example_result
+}
+
+fn shuttle_c(edit inclining: Inclining, moves: Int) {
+  for _ in 0..moves / 2 {
+    inclining.move_weight("c", 5, 0)
+    inclining.move_weight("c", 0, 5)
+  }
+}
+
+test "a run that's out of moves can still go home, on the next run's quota" {
+  var inclining = example_through(5)
+  shuttle_c(edit inclining, 1_998)
+  expect send(edit inclining, "MOVE a 5 -5") == "ERR full a test may have 2000 moves"
+  expect guide.next_step(inclining).starts_with("ABANDON <remark> to start again")
+
+  send_all(edit inclining, ["ABANDON out of moves", "MOVE a 5 -5", "MOVE b 5 -5"] + begin_again)
+  send_all(edit inclining, ["READ 2006 510 308"])
+  shuttle_c(edit inclining, 1_998)
+  expect send(edit inclining, "MOVE a -5 5") == "ERR full a run may have 2000 moves"
+}
+
+test "when the moves run out on the way home, the prompt names nothing that would be refused" {
+  var inclining = example_through(3)
+  send_all(edit inclining, ["ABANDON rain"])
+  shuttle_c(edit inclining, 2_000)
+  expect_refused(edit inclining, "full", ["MOVE a 5 -5"])
+  expect_refused(edit inclining, "early", ["ABANDON out of moves"])
+  expect guide.next_step(inclining).starts_with("NEW <ship> to start again")
 }

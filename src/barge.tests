@@ -88,6 +88,11 @@ pub fn example_lines() -> List<Text> {
   example_text.cut_text("FINISH").0.lines()[1..].map(line => copy line)
 }
 
+pub fn example_before_readings() -> Inclining {
+  lines = example_lines()
+  after(lines[..=lines.find("BEGIN") else panic("it has a BEGIN")])
+}
+
 // That barge just after one of its readings.
 pub fn example_through(step: Int) -> Inclining {
   lines = example_lines()
@@ -118,7 +123,7 @@ pub const example_result =
   "OK the empty ship weighs 1402.000 t; LCG 30.261 m, TCG 0.009 m, VCG 4.484 m"
 
 // That barge just after BEGIN, with these lines for its weights.
-fn example_with(weights: List<Text>) -> Inclining {
+pub fn example_with(weights: List<Text>) -> Inclining {
   lines = example_lines()
   first_weight = lines.find_where(line => line.starts_with("WEIGHT")) else panic("it has weights")
   after(copy lines[..first_weight] + weights + ["PENDULUM fore 5", "PENDULUM aft 4", "BEGIN"])

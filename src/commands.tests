@@ -175,7 +175,7 @@ test "the guide gives up on a calm day only if the usual pattern doesn't fit in 
   (readings, moves) = (each(7, 8, 9), each(6, 8, 10))
   var inclining = near_quotas(readings, moves)
   obey(edit inclining, 40)
-  expected = if readings >= 8 and moves >= 8 { "REPORT, or QUIT" } else { "NEW <ship> " }
+  expected = if readings >= 8 and moves >= 8 { "REPORT, or QUIT" } else { "ABANDON <remark> " }
   expect guide.next_step(inclining).starts_with(expected)
 }
 

@@ -9,15 +9,18 @@ import ./units { Length, Metres, Name, Position }
 
 pub const no_test_open = "NEW <ship> to start a test, or OPEN <key> to return to one"
 
+// With this many of a run's readings rejected, it may be better to try another day.
+const many_rejections = 5
+
 pub fn next_step(inclining: Inclining) -> Text {
   if inclining.stage is :finished(_) { return "REPORT, or QUIT" }
   if inclining.is_returning() {
-    return out_of_steps(inclining.deck, inclining.logbook) else move_back(inclining.deck)
+    return out_of_steps(inclining) else move_back(inclining.deck)
   }
 
   preparation(inclining)
-    else out_of_steps(inclining.deck, inclining.logbook)
-    else repeat(inclining)
+    else out_of_steps(inclining)
+    else repeat_or_abandon(inclining)
     else reading(inclining)
     else move_or_finish(inclining)
 }
@@ -52,7 +55,8 @@ fn preparation(inclining: Inclining) -> Text? {
 }
 
 // Returns none unless a quota rules out a move or a reading that the test needs.
-fn out_of_steps(deck: Deck, logbook: Logbook) -> Text? {
+fn out_of_steps(inclining: Inclining) -> Text? {
+  (deck, logbook) = (inclining.deck, inclining.logbook)
   can_read = logbook.readings.size < max_readings
   if can_read and deck.moves.size < max_moves { return none }
   obstacle = try readiness.obstacle(deck, logbook)
@@ -61,7 +65,9 @@ fn out_of_steps(deck: Deck, logbook: Logbook) -> Text? {
   if can_read and needs_no_move { return none }
 
   quota = if can_read { "{max_moves} moves" } else { "{max_readings} readings" }
-  start_again = "NEW <ship> to start again, since a test may have {quota}, and {obstacle.text()}"
+  way_out = if inclining.can_abandon() { Verb.abandon } else { Verb.new }
+  start_again =
+    "{way_out.usage()} to start again, since a run may have {quota}, and {obstacle.text()}"
   match obstacle {
     :not_straight => "STRIKE a reading that you doubt, or {start_again}"
     :pendulums_disagree => "{Verb.pendulum.usage()} if a length is wrong, or {start_again}"
@@ -70,7 +76,21 @@ fn out_of_steps(deck: Deck, logbook: Logbook) -> Text? {
   }
 }
 
+fn or_abandon(prompt: Str, inclining: Inclining) -> Text {
+  if inclining.can_abandon() {
+    "{prompt}; or {Verb.abandon.usage()} to start again"
+  } else {
+    prompt
+  }
+}
+
 // ## Readings
+
+fn repeat_or_abandon(inclining: Inclining) -> Text? {
+  request = try repeat(inclining)
+  rejections = inclining.logbook.readings.count(taken => not taken.counts())
+  if rejections >= many_rejections { or_abandon(request, inclining) } else { request }
+}
 
 fn repeat(inclining: Inclining) -> Text? {
   waiting = inclining.logbook.awaiting_repeat()
@@ -145,7 +165,7 @@ fn move_or_finish(inclining: Inclining) -> Text {
     // A mooring may be why she tilted too little, and a reading to the other side would show that.
     :not_tilted(side, _) => move_further(side, deck, inclining.logbook)
       else move_further(if side is :port { :starboard } else { :port }, deck, inclining.logbook)
-      else "{Verb.move.usage()} to {side.name}, since {obstacle.text()}"
+      else or_abandon("{Verb.move.usage()} to {side.name}, since {obstacle.text()}", inclining)
     // A check is needed anyway, and may show which reading is wrong.
     :not_straight => move_to_check(Side.all, inclining)
       else "MOVE and READ again, or STRIKE a reading that you doubt, since {obstacle.text()}"

@@ -679,7 +679,7 @@ test "when the readings have run out, the prompt doesn't ask for another" {
   while inclining.logbook.readings.size < 200 { _ = read(edit inclining, 20) }
   expect read(edit inclining) == "ERR full a test may have 200 readings"
   expect next_step(inclining)
-    .starts_with("NEW <ship> to start again, since a test may have 200 readings")
+    .starts_with("ABANDON <remark> to start again, since a run may have 200 readings")
 }
 
 test "when the figures lead to no ship, the prompt doesn't ask for FINISH" {

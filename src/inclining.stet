@@ -260,6 +260,11 @@ pub fn Inclining.next_step(self) -> Int {
   @abandoned.sum(run => run.steps()) + @deck.moves.size + @logbook.readings.size + 1
 }
 
+// The quotas of moves and readings are each run's, and so a test's until it has a second run.
+fn Inclining.quota_holder(self) -> Text {
+  if @is_first_run() { "a test" } else { "a run" }
+}
+
 pub fn Inclining.move_weight(edit self, weight: Name, from: Position, to: Position) {
   if not @is_returning() {
     @check_moving()
@@ -268,7 +273,7 @@ pub fn Inclining.move_weight(edit self, weight: Name, from: Position, to: Positi
     }
   }
 
-  @deck.shift(Move { step: @next_step(), weight, from, to }, @hull.breadth())
+  @deck.shift(Move { step: @next_step(), weight, from, to }, @hull.breadth(), @quota_holder())
 }
 
 // The step's number keeps a reading from being entered twice, or after somebody else's move.
@@ -287,7 +292,10 @@ pub fn Inclining.read(edit self, step: Int, marks: List<Mark>) {
 
   @check_moving()
   if step != @next_step() { fail Refusal(:stale, "the next step is {@next_step()}") }
-  @logbook.record(Reading { step, arrangement: @deck.arrangement(), moment: @deck.moment(), marks })
+  @logbook.record(
+    Reading { step, arrangement: @deck.arrangement(), moment: @deck.moment(), marks },
+    @quota_holder(),
+  )
   reject_suspects(edit @logbook)
 }
 

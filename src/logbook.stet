@@ -80,13 +80,13 @@ pub fn Logbook.set_tolerance(edit self, tolerance: Tolerance) { @tolerance = tol
 
 // ## Readings
 
-pub fn Logbook.record(edit self, reading: Reading) {
+pub fn Logbook.record(edit self, reading: Reading, quota_holder: Str = "a test") {
   if reading.marks.size != @pendulums.size {
     fail Refusal(:usage, "write {@read_usage(reading.step)}")
   }
 
   if @readings.size >= max_readings {
-    fail Refusal(:full, "a test may have {max_readings} readings")
+    fail Refusal(:full, "{quota_holder} may have {max_readings} readings")
   }
 
   @readings.push(reading)
