@@ -1,5 +1,5 @@
 // Whole dialogues, on generated ships and with generated slips.
-import ./barge { after, prepared_lines, read, send, send_all, usual_moves }
+import ./barge { after, calm_result, prepared_lines, read, send, send_all, usual_moves }
 import ./deck
 import ./guide
 import ./logbook
@@ -82,7 +82,8 @@ fn act(edit inclining: Inclining, what: Act) {
     :read_anything(fore, aft) => send(edit inclining, "READ {inclining.next_step()} {fore} {aft}")
     :strike(step) => send(edit inclining, "STRIKE {step} doubt about {step}")
     :strike_a_reading(index) => {
-      readings = inclining.logbook.readings
+      readings =
+        inclining.abandoned.flat_map(run => run.logbook.readings) + inclining.logbook.readings
       step = readings[Int(index) % readings.size].step
       send(edit inclining, "STRIKE {step} doubt about {step}")
     }
@@ -139,6 +140,54 @@ test "whatever the architect does, the guide's advice is allowed, and the report
     expect reported.size == rejected.size
     for i, reading in rejected { expect_reason(reported[i], reading.step) }
   }
+}
+
+// Obeys the prompts from ABANDON to the next run's first reading.
+fn begin_again(edit inclining: Inclining) {
+  obey(edit inclining, 4)
+  for line in ["SURVEYED", "AFLOAT 2 2 1.025 0", "BEGIN"] {
+    expect guide.next_step(inclining).cut(' ').0 == line.cut(' ').0
+    send_all(edit inclining, [line])
+  }
+
+  expect read(edit inclining).starts_with("OK")
+}
+
+// Returns the part of the report that comes before the present run.
+fn history(inclining: Inclining) -> List<Text> {
+  written = report.lines(inclining)
+  copy written[..written.find_where(line => line.ends_with("the present one")) else 0]
+}
+
+data Attempt { during: [Act; 6], on_the_way_home: [Act; 3] }
+
+test "whatever was done in the abandoned runs, they stay as shown and the result is the same" (
+  attempts: [Attempt; 3],
+) {
+  var inclining = after(prepared_lines + ["BEGIN", "READ 1 500 300"]), shown = List<Text>()
+  for attempt in attempts {
+    for what in attempt.during { act(edit inclining, what) }
+    if inclining.stage is :finished(_) { return }
+
+    (reasons, places, step) =
+      (rejection_lines(inclining), inclining.deck.arrangement(), inclining.next_step())
+    send_all(edit inclining, ["ABANDON rain"])
+    expect inclining.deck.arrangement() == places and inclining.next_step() == step
+    expect history(inclining).first_items(shown.size) == shown
+    shown = history(inclining)
+
+    for what in attempt.on_the_way_home { act(edit inclining, what) }
+    begin_again(edit inclining)
+    expect rejection_lines(inclining) == reasons
+  }
+
+  for item in copy inclining.survey.items {
+    if item.name != "staging" { send_all(edit inclining, ["DROP ITEM {item.name}"]) }
+  }
+
+  obey(edit inclining, 16)
+  expect send(edit inclining, "FINISH") == calm_result
+  expect history(inclining).first_items(shown.size) == shown
 }
 
 // The usual pattern takes eight moves and eight more readings.

@@ -59,6 +59,7 @@ test "a stranger's unknown line closes the connection, and an architect's slip d
     expect send("ann", "OPEN") == "ERR usage write OPEN <key>"
     expect send("ann", "HELP") == "OK commands"
     expect exchange("ann", "HELP").contains("port is negative")
+    expect exchange("ann", "HELP").contains("ABANDON <remark>")
     expect exchange("ann", "QUIT") == "BYE\n"
   })
 }
@@ -198,11 +199,12 @@ test "whatever fails, a move isn't refused because of one that's then lost" {
   })
 }
 
-test "whatever fails, a reading, a strike or a result is saved whole, and kept once it's confirmed" {
+test "whatever fails, a reading, a strike, an ABANDON or a result is saved whole, and kept once it's confirmed" {
   set_time_limit(120s)
   (rest, line) = each(
     (0, "READ 7 400 220"),  // This gets reading 6 rejected.
     (0, "STRIKE 6 a tug went by"),
+    (1, "ABANDON the wind got up"),
     (8, "FINISH"),
   )
   so_far: List<Text> = [
@@ -263,6 +265,32 @@ test "when a result and a STRIKE race, the result never rests on the struck read
   })
 }
 
+test "when a result and an ABANDON race, the run ends in just one of them" {
+  with_server(() => {
+    join_test("bo", begin_test("ann"))
+    for line in ["MOVE a -5 5", "READ 3 600 380", "MOVE a 5 -5", "MOVE c 5 -5", "READ 6 400 220"]
+        + checks_and_home(7) {
+      expect send("ann", line).starts_with("OK")
+    }
+
+    (finish, abandon) = simulate(
+      only: [],
+      () => tasks.all(() => send("ann", "FINISH"), () => send("bo", "ABANDON gust")),
+    )
+    was_finished_first = finish == calm_result and abandon.starts_with("ERR late")
+    was_abandoned_first = finish.starts_with("ERR early") and abandon == "OK run 1 is abandoned"
+    expect was_finished_first or was_abandoned_first
+  })
+}
+
+test "when two people abandon at once, only one run is spent" {
+  with_server(() => {
+    join_test("bo", begin_test("ann"))
+    replies = simulate(only: [], () => tasks.map(["ann", "bo"], who => send(who, "ABANDON rain")))
+    expect replies.sorted() == ["ERR early no run is under way", "OK run 1 is abandoned"]
+  })
+}
+
 test "there's no report without a key, and a blank line just repeats the prompt" {
   with_server(() => {
     _ = begin_test("ann")
@@ -318,6 +346,10 @@ table Line | text: Str {
   strike   | "STRIKE 1 a tug went by"
   hull     | "HULL 61 13 1.025"
   item     | "REMOVE ladder 0.1 3 0 4"
+  abandon  | "ABANDON rain"
+  surveyed | "SURVEYED"
+  afloat   | "AFLOAT 2 2 1.025 0"
+  begin    | "BEGIN"
   finish   | "FINISH"
 }
 
