@@ -1,6 +1,6 @@
 #!/usr/bin/env python3
-"""Drives the built server over real sockets: README.md's example, the largest test that the quotas
-allow, a crowd of architects, a kill, a clean stop and an earlier build's data. The test runner sets
+"""Drives the built server over real sockets: README.md's example, the largest run that the quotas
+allow, a crowd of architects, kills, a clean stop and earlier builds' data. The test runner sets
 PROGRAM and PORT."""
 import os
 import random
@@ -12,6 +12,8 @@ from concurrent.futures import ThreadPoolExecutor
 from pathlib import Path
 
 PORT = int(os.environ["PORT"])
+EXAMPLE = (Path(__file__).parent.parent / "examples/barge.txt").read_text().splitlines()
+DRAFTS = "AFLOAT 2.05 1.95 1.025 0.2"
 
 
 def start_server(folder="data"):
@@ -19,6 +21,13 @@ def start_server(folder="data"):
     server = subprocess.Popen(command, stdout=subprocess.PIPE)
     assert server.stdout.readline().startswith(b"listening"), "the server didn't start"
     return server
+
+
+def unpack(name):
+    with tarfile.open(Path(__file__).parent / f"{name}.tgz") as archive:
+        archive.extractall(name)
+    os.chmod(name, 0o700)
+    return name
 
 
 class Architect:
@@ -32,6 +41,7 @@ class Architect:
         while not (line := self.line.readline()).startswith("NEXT "):
             assert line, f"the server hung up after {reply!r}"
             reply += line
+        self.prompt = line.removeprefix("NEXT ")
         return reply
 
     def send(self, request, expected="OK"):
@@ -45,8 +55,7 @@ class Architect:
 
 def example():
     architect = Architect()
-    *requests, _ = (Path(__file__).parent.parent / "examples/barge.txt").read_text().splitlines()
-    replies = [architect.send(request) for request in requests]
+    replies = [architect.send(request) for request in EXAMPLE[:-1]]
     assert "1402.000 t; LCG 30.261 m, TCG 0.009 m, VCG 4.482 m" in replies[-2]
 
 
@@ -109,7 +118,7 @@ def largest_test():
     report = architect.send("REPORT")
     assert report.count(" is rejected; ") == len(places)
     print(f"largest test: a report of {len(report)} bytes, slowest reply {architect.slowest:.2f} s")
-    return key, report
+    return key
 
 
 def crowd(size):
@@ -145,26 +154,105 @@ def earlier_tests():
     architect.send("FINISH", "ERR early no counted reading checks")
 
 
-server = start_server()
-try:
-    example()
-    key, report = largest_test()
-    crowd(100)
+def example_through(reading):
+    architect = Architect()
+    key = architect.send(EXAMPLE[0]).split()[1]
+    for request in EXAMPLE[1:]:
+        architect.send(request)
+        if request.startswith(f"READ {reading} "):
+            return key
 
-    server.kill()
-    server.wait()
-    server = start_server()
+
+def opened(key):
     architect = Architect()
     architect.send(f"OPEN {key}")
-    assert architect.send("REPORT") == report, "the report changed across a kill"
+    return architect
 
-    server.terminate()
-    assert server.wait(20) == 0, "the server didn't stop cleanly"
 
-    with tarfile.open(Path(__file__).parent / "earlier_data.tgz") as archive:
-        archive.extractall("earlier")
-    os.chmod("earlier", 0o700)
-    server = start_server("earlier")
-    earlier_tests()
-finally:
-    server.kill()
+def steady_run(architect):
+    """Does as the prompts say with the example's weights, and returns the reply to FINISH."""
+    tonne_metres = 0
+    while not architect.prompt.startswith("FINISH"):
+        verb, *words = architect.prompt.split()
+        if verb == "MOVE":
+            tonne_metres = float(architect.send(f"MOVE {' '.join(words[:3])}").split()[-2])
+        else:
+            marks = {"<fore>": 510 + 100 * tonne_metres / 73.8, "<aft>": 308 + 80 * tonne_metres / 73.8}
+            architect.send(f"READ {words[0]} " + " ".join(f"{marks[w]:.1f}" for w in words if w in marks))
+    return architect.send("FINISH")
+
+
+def after_a_wind(key, kill):
+    """The example has been played through reading 5."""
+    opened(key).send("ABANDON the wind got up")
+    architect = kill(key)
+    architect.send("MOVE a 5 -5", "OK step 6")
+    architect.send("MOVE b 5 -5", "OK step 7")
+    architect.send(DRAFTS)
+    architect.send("BEGIN", "ERR early")
+    architect.send("SURVEYED")
+    architect.send("BEGIN")
+    assert architect.prompt.startswith("READ 8 ")
+    assert "1402.000 t; LCG 30.261 m, TCG 0.009 m, VCG 4.484 m" in steady_run(architect)
+
+
+def with_other_weights(kill):
+    key = example_through(7)
+    architect = opened(key)
+    for request in [
+        "ABANDON the crane is wanted elsewhere", "MOVE b 5 -5", "SURVEYED", DRAFTS, "DROP WEIGHT b",
+        "DROP WEIGHT d",
+    ]:
+        architect.send(request)
+    architect = kill(key)
+    architect.send("DROP PENDULUM aft")
+    architect.send("TOLERANCE 3")
+    architect.send("BEGIN", "ERR early")
+    architect.send("AFLOAT 2.03 1.93 1.025 0.2")
+    architect.send("BEGIN")
+    assert "1402.000 t; LCG 30.292 m, TCG 0.009 m, VCG 4.531 m" in steady_run(architect)
+
+
+def main():
+    folder = "data"
+    server = start_server(folder)
+
+    def kill(key):
+        """Kills and restarts the server, which mustn't change the test's prompt or its report."""
+        nonlocal server
+        before = opened(key)
+        report = before.send("REPORT")
+        server.kill()
+        server.wait()
+        server = start_server(folder)
+        after = opened(key)
+        assert after.prompt == before.prompt, "the prompt changed across a kill"
+        assert after.send("REPORT") == report, "the report changed across a kill"
+        return after
+
+    def switch_to(archive):
+        nonlocal server, folder
+        server.terminate()
+        assert server.wait(20) == 0, "the server didn't stop cleanly"
+        folder = unpack(archive)
+        server = start_server(folder)
+
+    try:
+        example()
+        key = largest_test()
+        crowd(100)
+        kill(key)
+        after_a_wind(example_through(5), kill)
+        with_other_weights(kill)
+
+        switch_to("earlier_data")
+        earlier_tests()
+
+        switch_to("before_runs")  # It's from the last build that had no ABANDON.
+        after_a_wind("05f51b9f09acbde29ee78a7e50ddfee2", kill)
+    finally:
+        server.kill()
+
+
+if __name__ == "__main__":
+    main()
