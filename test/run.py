@@ -63,9 +63,8 @@ def name(number):
     return str(number).rjust(40, "x")
 
 
-def largest_test():
-    """Fills every quota. Half the readings are noise, so that every pair has to be tried."""
-    architect = Architect()
+def prepare_largest(architect):
+    """Starts a test, fills every quota of its entries, and returns its key."""
     key = architect.send("NEW " + "s" * 120).split()[1]
     architect.send("HULL 400 60 1.025")
     for row in range(1, 2001):
@@ -81,11 +80,17 @@ def largest_test():
     for pendulum in range(8):
         architect.send(f"PENDULUM {name(pendulum)} 5")
     architect.send("PENDULUM more 5", "ERR full")
+    return key
+
+
+def largest_run(architect):
+    """Fills a run's quotas, and returns how many readings are noise. Those are half of them, so
+    that every pair has to be tried."""
     architect.send("BEGIN")
 
     # Her GM is 10 m, so each metre that the weight moves swings a pendulum by 5 mm.
     noise = random.Random(1)
-    step, at = 1, 0
+    step, at = int(architect.prompt.split()[1]), 0
 
     def read(spread):
         nonlocal step
@@ -113,10 +118,21 @@ def largest_test():
     read(0)
     architect.send(f"MOVE {name(31)} 0 1", "ERR full")
     architect.send(f"READ {step}" + " 0" * 8, "ERR full")
+    return len(places)
+
+
+def largest_test(runs=1):
+    architect = Architect()
+    key = prepare_largest(architect)
+    spoiled = largest_run(architect)
+    for _ in range(runs - 1):
+        for request in ["ABANDON " + "r" * 120, "SURVEYED", "AFLOAT 10 10 1.025 0"]:
+            architect.send(request)
+        spoiled += largest_run(architect)
 
     architect.send("FINISH", "OK the empty ship weighs 134000.000 t; LCG 200.000 m, TCG 0.000 m, VCG 20.000 m")
     report = architect.send("REPORT")
-    assert report.count(" is rejected; ") == len(places)
+    assert report.count(" is rejected; ") == spoiled
     print(f"largest test: a report of {len(report)} bytes, slowest reply {architect.slowest:.2f} s")
     return key
 
