@@ -26,7 +26,7 @@ pub type Inclining {
   pub readonly deck: Deck = Deck(),
   pub readonly logbook: Logbook = Logbook(),
   pub readonly abandoned: List<AbandonedRun> = [],
-  // They're from before ABANDON, or for other weights.
+  // Whether the last AFLOAT came before an ABANDON, or before a later change to the weights.
   pub readonly has_stale_drafts: Bool = false,
 }
   claim every method except [hull_to_edit, survey_to_edit] { may_become(old self, self) }
@@ -63,13 +63,14 @@ spec fn continues_run(before: Inclining, after: Inclining) -> Bool {
       or (after.deck.moves.last() is some(move) and deck.is_one_move(before.deck, after.deck, move))
   }
 
-  // After the first run, any change to the weights calls for new drafts, taken with them home.
+  // After the first run, any change to the weights calls for new drafts. Between runs, those are
+  // taken with the weights home.
   renews_drafts = if not before.abandoned.is_empty()
       and starting_loads(after) != starting_loads(before) {
     after.has_stale_drafts
   } else {
     after.has_stale_drafts == before.has_stale_drafts
-      or (before.has_stale_drafts and has_weights_home(before))
+      or (before.has_stale_drafts and (before.stage is :moving or has_weights_home(before)))
   }
 
   // A run starts with the weights home, a survey and fresh drafts, and no reading is taken before.
@@ -212,14 +213,14 @@ pub fn Inclining.add_weight(edit self, name: Name, start: Load) {
   @check_preparing()
   @check_returned()
   @deck.add(name, start, @hull.breadth())
-  @has_stale_drafts = not @is_first_run()
+  if not @is_first_run() { @has_stale_drafts = true }
 }
 
 pub fn Inclining.drop_weight(edit self, name: Name) {
   @check_preparing()
   @check_returned()
   @deck.drop(name)
-  @has_stale_drafts = not @is_first_run()
+  if not @is_first_run() { @has_stale_drafts = true }
 }
 
 // A pendulum's length can be corrected after BEGIN too.
@@ -353,6 +354,11 @@ pub fn Inclining.finish(edit self) -> Outcome {
   claim if succeeds { @stage == :finished(result) and old @stage is :moving }
   claim if succeeds {
     @survey.is_empty_ship(result.empty, result.tested, @deck.weights.map(weight => weight.start))
+  }
+
+  // The result rests only on the last run's readings, and on the drafts that stand.
+  claim before outcome.work_out(hull, _, _, _, readings) {
+    hull == old @hull and every reading in readings { (old @logbook.readings).has(reading) }
   }
 
   @check_moving()
