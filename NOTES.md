@@ -1,7 +1,7 @@
 # Notes
 
 ## Open questions about the spec
-- **Should a move home be accepted beyond the quota?** The moves home count toward the next run's 2,000, and ABANDON needs a run under way. So if I spend all 2,000 between runs and a weight is still away, the test can't go on, and the prompt says NEW although a run is left. Obeying the prompts takes at most 32.
+- **Should PREVIEW show figures before the run has earned a result?** The ticket asks for "the figures so far", but a preview has the very figures of a result, and rules 2, 4, 9, 10 and 11 keep those from me until they're earned. The ticket doesn't lift them, so during a run PREVIEW is refused whenever FINISH would be, with the same reason. That includes pendulums that show different tilts, since there's then no one GM to show. To see figures sooner, say which of those rules a preview may skip.
 
 ## Rules that must always hold
 1. During and between runs, a weight moves only from where it stands, and no other weight moves with it.
@@ -18,6 +18,8 @@
 12. On a calm day, with weights that start on both sides and tilt her enough, obeying the prompts gets me my result.
 13. My result rests only on the last run's readings, and on drafts entered for that run's weights. That run earns it alone, by all the rules above. In the first run, the drafts may be entered before the weights.
 14. Nothing that I do later changes what an abandoned run shows.
+15. A PREVIEW changes nothing in my test.
+16. A result that's issued with nothing changed since my PREVIEW has exactly the figures that it showed.
 
 ## Other rules
 - A suspect reading is more than the tolerance from the fitted line, on any pendulum's batten.
@@ -30,6 +32,7 @@
 - A run is what follows a BEGIN. ABANDON ends it with no result, moves no weight and takes no step number. Steps count on through the whole test.
 - While a weight is away after ABANDON, any move on the deck is accepted, and AFLOAT, WEIGHT, DROP WEIGHT and BEGIN are early. Every other entry may be changed at once, and a SURVEYED counts.
 - After ABANDON, BEGIN needs a SURVEYED, and an AFLOAT that's later than any WEIGHT or DROP WEIGHT. The prompts ask for the AFLOAT last, and the report shows the old drafts until then.
+- A move home isn't accepted beyond the next run's quota. If I spend all 2,000 between runs and a weight is still away, the test can't go on, and the prompt says NEW.
 - A STRIKE of an abandoned run's reading is early between runs, and late once the next has begun.
 - The report starts with the abandoned runs, each followed by its moves home. Their readings aren't fitted, so they have no tilt and no distance from a line.
 - Unless it's the tenth run, the prompt offers ABANDON with a repeat, or a move for one, once five of this run's readings are rejected, and when it asks for more tilt and has no weight to name. It doesn't when it only lacks a check.
@@ -39,6 +42,7 @@
 - If she has tilted too little to one side, the prompt takes her further while there are weights to do it. Once there are none, it leads to the other side before it asks for more tilt.
 - A missing check is the last reason for `ERR early`, and the refusal names each side that lacks one.
 - For a check that the usual pattern didn't give, the prompt starts from the starting arrangement, once she has been tilted both ways, and aims at half the largest moment. If a millimetre's travel is too coarse for that, it aims at twice that moment. If no place on the deck will do, it says what's wanting and names no move.
+- PREVIEW takes no step number, and has every correction that anybody has made. It's early before BEGIN, between runs and with no test open, and late after FINISH.
 - The prompt is advice. Any move that's allowed is accepted. It never names a move, a reading, an ABANDON or a FINISH that would be refused: once a quota leaves no way to a result, it says ABANDON, or NEW if that would be refused, and if the figures lead to no ship, or to a center outside the hull, it says why. The one exception is a test that an earlier version saved with a HULL too narrow for a rejected reading, whose repeat is over the side until I widen the HULL or abandon the run.
 - Items and weights have one-word names, in which case is ignored. A second item, weight or row with the same name or draft is refused. Numbers with too many decimals are refused, and not rounded.
 - A NEW or an OPEN leaves the open test, even if it's refused. With no test open, a line that isn't a command ends the connection.
