@@ -4,6 +4,7 @@ import ./commands
 import ./guide
 import ./inclining { Inclining }
 import ./protocol
+import ./report
 
 pub const table_lines: List<Text> = [
   "HULL 60 12 1.025",
@@ -29,9 +30,10 @@ pub const prepared_lines: List<Text> = table_lines + [
 // Returns the reply without its prompt. As in the server, a refused command's draft is discarded.
 pub fn send(edit inclining: Inclining, line: Str) -> Text {
   var draft = copy inclining
-  answer = {
-    :command(command) = protocol.parse(line) else panic("that isn't a command")
-    commands.run(edit draft, command)
+  answer = match protocol.parse(line) {
+    :command(command) => commands.run(edit draft, command)
+    :preview => report.preview(draft.preview())
+    else => panic("that isn't a command")
   } catch refusal {
     return protocol.refused(refusal).trim_end()
   }
@@ -86,6 +88,14 @@ const example_text: Str = embed "../examples/barge.txt"
 // The lines of examples/barge.txt that come after its NEW and before its FINISH.
 pub fn example_lines() -> List<Text> {
   example_text.cut_text("FINISH").0.lines()[1..].map(line => copy line)
+}
+
+// Those lines with no aft pendulum, and with this length for the fore one.
+pub fn example_with_fore_alone(length: Str) -> List<Text> {
+  example_lines().filter(line => not line.starts_with("PENDULUM aft")).map(line => {
+    if line.starts_with("PENDULUM") { return "PENDULUM fore {length}" }
+    if line.starts_with("READ") { copy line.cut_last(' ').0 } else { line }
+  })
 }
 
 pub fn example_before_readings() -> Inclining {

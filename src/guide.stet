@@ -179,13 +179,13 @@ fn move_or_finish(inclining: Inclining) -> Text {
   }
 }
 
-// Only working out the result shows whether the figures lead to a ship, so this tries it on a copy.
-fn finish(take trial: Inclining) -> Text {
-  _ = trial.finish() catch refusal {
+// Only working out the result shows whether the figures lead to a ship.
+fn finish(inclining: Inclining) -> Text {
+  _ = inclining.preview() catch refusal {
     return "REPORT to find the figure to correct, since {refusal.message}"
   }
 
-  "FINISH, which is final, so check the REPORT first"
+  "FINISH, which is final, so check the PREVIEW and the REPORT first"
 }
 
 // Returns none if she's on her way back from this side, or no weight is left to cross.

@@ -350,6 +350,18 @@ pub fn Inclining.abandon(edit self, remark: Label) {
 
 // ## The result
 
+// Returns what FINISH would issue. Those are a result's figures, so they have to be earned too.
+pub fn Inclining.preview(self) -> Outcome {
+  if @stage is :finished(_) {
+    fail Refusal(:late, "the result has been issued, and the REPORT has it")
+  }
+
+  @check_moving()
+  if readiness.obstacle(@deck, @logbook) is some(obstacle) { fail Refusal(:early, obstacle.text()) }
+  test_weights = @deck.weights.map(weight => weight.start)
+  outcome.work_out(@hull, @survey, test_weights, @logbook.pendulums, @logbook.counted())
+}
+
 pub fn Inclining.finish(edit self) -> Outcome {
   claim if succeeds { @stage == :finished(result) and old @stage is :moving }
   claim if succeeds {
@@ -361,10 +373,8 @@ pub fn Inclining.finish(edit self) -> Outcome {
     hull == old @hull and every reading in readings { (old @logbook.readings).has(reading) }
   }
 
-  @check_moving()
-  if readiness.obstacle(@deck, @logbook) is some(obstacle) { fail Refusal(:early, obstacle.text()) }
-  test_weights = @deck.weights.map(weight => weight.start)
-  issued = outcome.work_out(@hull, @survey, test_weights, @logbook.pendulums, @logbook.counted())
+  @check_unfinished()
+  issued = @preview()
   @stage = :finished(issued)
   issued
 }

@@ -1,4 +1,7 @@
-import ./barge { after, prepared_lines, send }
+import ./barge {
+  after, calm, drafts, example_lines, example_through, example_with_a_and_c,
+  example_with_fore_alone, inclined, one_tilt_each_way, prepared_lines, send, send_all, steady_run,
+}
 
 test "the moves begin only when everything is prepared" {
   for (left_out, reply) in [
@@ -25,4 +28,75 @@ test "once the moves have begun, the weights and the set of pendulums are fixed"
   for line in ["PENDULUM aft 4.1", "AFLOAT 2.1 2 1.02 0", "REMOVE ladder 0.1 3 0 4"] {
     expect send(edit inclining, line).starts_with("OK")
   }
+}
+
+// ## PREVIEW
+
+test "a preview shows up a pendulum's wrong length in time to correct it" {
+  var inclining = after(example_with_fore_alone("4"))
+  wrong = send(edit inclining, "PREVIEW").lines().map(line => copy line)
+  expect wrong[0].ends_with("VCG 5.011 m") and wrong[1].contains("GM 2.000 m")
+
+  send_all(edit inclining, ["PENDULUM fore 5"])
+  right = send(edit inclining, "PREVIEW").lines().map(line => copy line)
+  expect right[0].ends_with("VCG 4.484 m") and right[1].contains("GM 2.500 m")
+  expect send(edit inclining, "FINISH")
+    == "OK the empty ship weighs 1402.000 t; LCG 30.261 m, TCG 0.009 m, VCG 4.484 m"
+}
+
+test "there's no preview before BEGIN or between runs, and a later run's has only its own readings" {
+  lines = example_lines()
+  begin = lines.find("BEGIN") else panic("it has a BEGIN")
+  var inclining = after(lines[..begin])
+  expect send(edit inclining, "PREVIEW") == "ERR early BEGIN the moves first"
+
+  send_all(edit inclining, lines[begin..])
+  for line in ["ABANDON a barge was alongside", "SURVEYED", drafts] {
+    send_all(edit inclining, [line])
+    expect send(edit inclining, "PREVIEW") == "ERR early BEGIN the moves first"
+  }
+
+  send_all(edit inclining, ["BEGIN"])
+  steady_run(edit inclining)
+  expect send(edit inclining, "PREVIEW").lines()[0]
+    == "OK preview, not issued: the empty ship weighs 1402.000 t; LCG 30.261 m, TCG 0.009 m, "
+      + "VCG 4.484 m"
+}
+
+test "there's no preview at any point of the example before its last reading" {
+  var inclining = Inclining("Barge")
+  for line in example_lines() {
+    expect send(edit inclining, "PREVIEW").starts_with("ERR early")
+    send_all(edit inclining, [line])
+  }
+
+  expect send(edit inclining, "PREVIEW").starts_with("OK")
+}
+
+fn expect_no_preview(take inclining: Inclining, lines: [Text], refusal: Str) {
+  send_all(edit inclining, lines)
+  reply = send(edit inclining, "PREVIEW")
+  expect reply.starts_with(refusal) and reply == send(edit inclining, "FINISH")
+}
+
+test "a preview gives away no figures that FINISH would refuse, and says why" {
+  expect_no_preview(inclined(calm[..5]), [], "ERR early no counted reading has every pendulum")
+  expect_no_preview(example_through(19), ["MOVE a -5 5"], "ERR early the weights aren't all back")
+  expect_no_preview(example_through(19), ["STRIKE 5 a tug"], "ERR early reading 5 was rejected")
+  expect_no_preview(example_through(19), ["PENDULUM aft 4.4"], "ERR early the pendulums show")
+  expect_no_preview(
+    inclined([0, 31, -17, -45, 22, 60, 9, -38, -11]),
+    [],
+    "ERR early the readings aren't on one line",
+  )
+  expect_no_preview(
+    example_with_a_and_c("7.38", "7.38"),
+    one_tilt_each_way("580 364", "420 236"),
+    "ERR early no counted reading checks",
+  )
+  expect_no_preview(
+    after(example_with_fore_alone("50")),
+    [],
+    "ERR implausible the center of gravity is outside the hull",
+  )
 }

@@ -1,7 +1,7 @@
 // These tests run the real main on a simulated network, disk and clock.
 import tasks
 import server/scenarios { checkpoint, power_loss, send_sigterm, set_disk_fault, start, write_bytes }
-import ./barge { calm_result, prepared_lines }
+import ./barge { calm_result, example_lines, prepared_lines }
 import ./guide
 import ./inclining { Inclining }
 import ./protocol { Answer }
@@ -60,6 +60,7 @@ test "a stranger's unknown line closes the connection, and an architect's slip d
     expect send("ann", "HELP") == "OK commands"
     expect exchange("ann", "HELP").contains("port is negative")
     expect exchange("ann", "HELP").contains("ABANDON <remark>")
+    expect exchange("ann", "HELP").contains("\n  PREVIEW ")
     expect exchange("ann", "QUIT") == "BYE\n"
   })
 }
@@ -295,7 +296,7 @@ test "there's no report without a key, and a blank line just repeats the prompt"
   with_server(() => {
     _ = begin_test("ann")
     connect("bo")
-    for line in ["REPORT", "DECK"] { expect send("bo", line).starts_with("ERR early") }
+    for line in ["REPORT", "DECK", "PREVIEW"] { expect send("bo", line).starts_with("ERR early") }
     expect exchange("ann", "\r") == "OK ready\nNEXT MOVE a -5.000 5.000\n"
   })
 }
@@ -331,6 +332,59 @@ test "a key is written to neither the disk nor the log" {
 
     expect scenarios.count_writes_containing("MV Petrel") > 0 and since.was_logged("can't save")
     expect scenarios.count_writes_containing(key) == 0 and not since.was_logged(key)
+  })
+}
+
+// ## PREVIEW
+
+const previewed = "OK preview, not issued: "
+const usual_figures = "the empty ship weighs 1402.000 t; LCG 30.261 m, TCG 0.009 m, VCG 4.482 m"
+
+// Starts a test, sends these lines and returns its key.
+fn play(connection: Str, lines: [Text]) -> Text {
+  key = start_test(connection, "Barge")
+  for line in lines { expect send(connection, line).starts_with("OK") }
+
+  key
+}
+
+test "a preview shows the figures as often as I ask, until FINISH issues them" {
+  with_server(() => {
+    _ = play("ann", example_lines())
+    prompt = "NEXT FINISH, which is final, so check the PREVIEW and the REPORT first\n"
+    before = exchange("ann", "REPORT")
+    expect before.ends_with("  not issued\n{prompt}")
+
+    for _ in 0..2 {
+      expect exchange("ann", "PREVIEW") == """
+        OK preview, not issued: {usual_figures}
+          KM 7.000 m, GM 2.502 m, free surface correction 0.100 m
+          ship         tonnes   LCG m  TCG m  VCG m
+          as tested  1476.000  29.750  0.009  4.398
+          empty      1402.000  30.261  0.009  4.482
+        {prompt}
+        """
+    }
+
+    expect exchange("ann", "REPORT") == before
+    expect send("ann", "PREVIEW now") == "ERR usage write PREVIEW"
+    expect send("ann", "FINISH") == "OK {usual_figures}"
+    expect send("ann", "PREVIEW") == "ERR late the result has been issued, and the REPORT has it"
+  })
+}
+
+test "a preview has the corrections that somebody else has made" {
+  with_server(() => {
+    key = play("ann", example_lines().map(line => line.replace("staging 6.48", "staging 64.8")))
+    expect send("ann", "PREVIEW")
+      == "{previewed}the empty ship weighs 1343.680 t; LCG 29.839 m, TCG 0.010 m, VCG 4.286 m"
+
+    join_test("bo", key)
+    for line in ["DROP ITEM staging", "REMOVE staging 6.48 40 0 9"] {
+      expect send("bo", line).starts_with("OK")
+    }
+
+    expect send("ann", "PREVIEW") == previewed + usual_figures
   })
 }
 

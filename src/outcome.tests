@@ -1,4 +1,6 @@
-import ./barge { after, calm, calm_result, example_lines, inclined, send, send_all }
+import ./barge {
+  after, calm, calm_result, example_lines, example_with_fore_alone, inclined, send, send_all,
+}
 import ./guide
 
 test "the barge's result is the one worked out by hand" {
@@ -68,12 +70,7 @@ test "nothing changes once the result is issued" {
 // ## A center outside the hull
 
 test "a lone pendulum that's typed as 50 m for 5 m gets no result until it's corrected" {
-  fore_alone = example_lines().filter(line => not line.starts_with("PENDULUM aft")).map(line => {
-    if line.starts_with("PENDULUM") { return "PENDULUM fore 50" }
-    if line.starts_with("READ") { copy line.cut_last(' ').0 } else { line }
-  })
-
-  var inclining = after(fore_alone)
+  var inclining = after(example_with_fore_alone("50"))
   reason = "the center of gravity is outside the hull: the empty ship's VCG is -19.203 m, "
     + "and the tested ship's VCG is -18.100 m"
   expect guide.next_step(inclining) == "REPORT to find the figure to correct, since {reason}"

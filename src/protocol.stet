@@ -14,6 +14,7 @@ pub type Request =
   | open(key: Text)
   | command(Command)
   | deck
+  | preview
   | report
   | help
   | blank
@@ -59,6 +60,7 @@ pub table Verb | arguments: Str                            | purpose: Str {
   read         | "<step> <mm>..."                          | "give each pendulum's mark on its batten"
   strike       | "<step> <remark>"                         | "reject a reading yourself"
   abandon      | "<remark>"                                | "end this run with no result, to try again"
+  preview      | ""                                        | "show the figures that FINISH would issue"
   finish       | ""                                        | "get the result, which is final"
   deck         | ""                                        | "show where the weights stand"
   report       | ""                                        | "show the whole test"
@@ -100,6 +102,7 @@ pub fn parse(line: [u8]) -> Request {
     (:new, [_, ..]) => :new(label(words[1..]))
     (:open, [key]) => :open(key.lower_ascii())
     (:deck, []) => :deck
+    (:preview, []) => :preview
     (:report, []) => :report
     (:help, []) => :help
     (:quit, []) => :quit

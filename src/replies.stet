@@ -21,11 +21,13 @@ pub fn apply(edit saved: State, access: Access, command: Command) -> Answer {
 }
 
 // The ways to look at a test without changing it.
-pub type View = opening | deck | report
+pub type View = opening | deck | preview | report
 
 pub fn show(saved: State, access: Access, view: View) -> Answer {
   // A key always opens its test, and the report that it gets has every reason that's stored.
-  claim succeeds == (saved.stored(access.id) is not none)
+  // Only a preview may be refused for another reason.
+  claim if succeeds { saved.stored(access.id) is not none }
+  claim if fails { saved.stored(access.id) is none or view is :preview }
   claim if succeeds and view is :report and saved.stored(access.id) is some(stored) {
     report.gives_every_reason(result.details, stored.logbook)
       and every run in stored.abandoned { report.gives_every_reason(result.details, run.logbook) }
@@ -35,6 +37,7 @@ pub fn show(saved: State, access: Access, view: View) -> Answer {
   match view {
     :opening => Answer("opened the test of {inclining.ship}")
     :deck => Answer { summary: "test weights", details: report.weights(inclining.deck) }
+    :preview => report.preview(inclining.preview())
     :report => Answer {
       summary: "inclining test of {inclining.ship}",
       details: report.lines(inclining),

@@ -7,6 +7,7 @@ import ./inclining { Inclining }
 import ./layout { columns }
 import ./logbook { Logbook, Pendulum, Reading, Reason }
 import ./outcome { Outcome }
+import ./protocol { Answer }
 import ./survey { Survey }
 import ./units { Load, to_tonne_metres }
 
@@ -200,12 +201,16 @@ fn moves_home(number: Int, deck: Deck, logbook: Logbook) -> List<Text> {
 
 // ## The result
 
-fn results(issued: Outcome) -> List<Text> {
+pub fn preview(figures: Outcome) -> Answer {
+  Answer { summary: "preview, not issued: {figures.summary()}", details: results(figures) }
+}
+
+fn results(found: Outcome) -> List<Text> {
   heights: List<Text> = [
-    "KM {issued.km} m, GM {issued.gm} m, free surface correction {issued.free_surface_correction} m",
+    "KM {found.km} m, GM {found.gm} m, free surface correction {found.free_surface_correction} m",
   ]
   heights + tabulate(["ship"] + load_heading, [
-    load_row("as tested", issued.tested),
-    load_row("empty", issued.empty),
+    load_row("as tested", found.tested),
+    load_row("empty", found.empty),
   ])
 }

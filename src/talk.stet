@@ -87,6 +87,7 @@ fn Session.run(edit self, request: Request) -> Turn {
     :open(key) => @open(key)
     :command(command) => apply(@access(), command)
     :deck => replies.show(database.state(), @access(), :deck)
+    :preview => replies.show(database.state(), @access(), :preview)
     :report => replies.show(database.state(), @access(), :report)
     :blank => Answer("ready")
     :help => Answer { summary: "commands", details: protocol.help() }
