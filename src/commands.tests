@@ -1,5 +1,7 @@
 // Whole dialogues, on generated ships and with generated slips.
-import ./barge { after, calm_result, prepared_lines, read, send, send_all, usual_moves }
+import ./barge {
+  after, calm, calm_result, inclined, prepared_lines, read, send, send_all, usual_moves,
+}
 import ./deck
 import ./guide
 import ./logbook
@@ -139,6 +141,28 @@ test "whatever the architect does, the guide's advice is allowed, and the report
     rejected = inclining.logbook.readings.filter(reading => reading.rejection is not none)
     expect reported.size == rejected.size
     for i, reading in rejected { expect_reason(reported[i], reading.step) }
+  }
+}
+
+fn expect_preview_agrees(take trial: Inclining) {
+  shown = send(edit trial, "PREVIEW")
+  issued = send(edit trial, "FINISH")
+  if issued.strip_prefix("OK ") is some(figures) {
+    result_section = report.lines(trial).last_items(4).join("\n  ")
+    expect shown == "OK preview, not issued: {figures}\n  {result_section}"
+  } else {
+    expect shown == issued
+  }
+}
+
+test "whatever the architect does, a preview has just the figures or the refusal that FINISH gives" (
+  acts: [Act; 6],
+) {
+  var inclining = inclined(calm[..each(1, 9)])
+  for what in acts {
+    act(edit inclining, what)
+    if inclining.stage is :finished(_) { return }
+    expect_preview_agrees(inclining)
   }
 }
 

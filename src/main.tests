@@ -388,6 +388,33 @@ test "a preview has the corrections that somebody else has made" {
   })
 }
 
+test "a preview that races a correction is wholly before it or wholly after it" {
+  correction = "AFLOAT 2.05 1.95 1.000 0.2"
+  either = [example_lines(), example_lines() + [correction]].map(lines => {
+    var inclining = barge.after(lines)
+    barge.send(edit inclining, "PREVIEW") + "\n"
+  })
+
+  with_server(() => {
+    join_test("bo", play("ann", example_lines()))
+    (shown, corrected) = simulate(
+      only: [],
+      () => tasks.all(() => exchange("ann", "PREVIEW"), () => send("bo", correction)),
+    )
+    expect corrected.starts_with("OK") and either.has(shown.cut_text("NEXT ").0)
+    expect exchange("ann", "PREVIEW").cut_text("NEXT ").0 == either[1]
+  })
+}
+
+test "a preview saves nothing, so it works when the disk is full" {
+  with_server(() => {
+    _ = play("ann", example_lines())
+    set_disk_fault(:full)
+    expect send("ann", "PREVIEW") == previewed + usual_figures
+    expect send("ann", "FINISH").starts_with("ERR down")
+  })
+}
+
 // ## Against tests that are kept apart
 
 type Person = ann | bo | cy
@@ -407,7 +434,7 @@ table Line | text: Str {
   finish   | "FINISH"
 }
 
-type Request = new | open(u8) | open_near_miss(u8) | command(Line) | deck | report
+type Request = new | open(u8) | open_near_miss(u8) | command(Line) | deck | preview | report
 type Event = request(Person, Request) | power_loss
 type Events = List<Event> where it.size <= 24
 
@@ -442,6 +469,7 @@ fn Model.ask(edit self, person: Person, request: Request) {
     }
     :command(line) => (exchange(person.name, line.text), @reply_to(who, line.text))
     :deck => (exchange(person.name, "DECK"), @reply_to(who, "DECK"))
+    :preview => (exchange(person.name, "PREVIEW"), @reply_to(who, "PREVIEW"))
     :report => (exchange(person.name, "REPORT"), @reply_to(who, "REPORT"))
   }
 

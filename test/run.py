@@ -130,7 +130,9 @@ def largest_test(runs=1):
             architect.send(request)
         spoiled += largest_run(architect)
 
-    architect.send("FINISH", "OK the empty ship weighs 134000.000 t; LCG 200.000 m, TCG 0.000 m, VCG 20.000 m")
+    figures = "the empty ship weighs 134000.000 t; LCG 200.000 m, TCG 0.000 m, VCG 20.000 m"
+    architect.send("PREVIEW", f"OK preview, not issued: {figures}")
+    architect.send("FINISH", f"OK {figures}")
     report = architect.send("REPORT")
     assert report.count(" is rejected; ") == spoiled
     print(f"largest test: a report of {len(report)} bytes, slowest reply {architect.slowest:.2f} s")
@@ -164,9 +166,11 @@ def earlier_tests():
         architect.send(f"OPEN {key}")
         empty_ship = architect.send("REPORT").splitlines()[-1].split()
         assert (empty_ship[0], empty_ship[-1]) == ("empty", vcg), empty_ship
+        architect.send("PREVIEW", "ERR late")
         architect.send("FINISH", "ERR late")
 
     architect.send("OPEN 8fe43e1b4e6187e5cab2f67c53b3cb29")  # It's the first, left before FINISH.
+    architect.send("PREVIEW", "ERR early no counted reading checks")
     architect.send("FINISH", "ERR early no counted reading checks")
 
 
@@ -229,6 +233,22 @@ def with_other_weights(kill):
     assert "1402.000 t; LCG 30.292 m, TCG 0.009 m, VCG 4.531 m" in steady_run(architect)
 
 
+def after_a_preview(kill):
+    key = example_through(19)
+    architect = opened(key)
+    shown = architect.send("PREVIEW")
+    assert "1402.000 t; LCG 30.261 m, TCG 0.009 m, VCG 4.482 m" in shown
+    architect.send("READ 20 500 300")
+    architect = kill(key)
+    assert architect.send("REPORT").endswith("  not issued\n")
+    assert architect.send("PREVIEW") == shown
+
+    architect.send("AFLOAT 2.05 1.95 1.000 0.2")
+    figures = "the empty ship weighs 1366.000 t; LCG 30.275 m, TCG 0.009 m, VCG 4.416 m\n"
+    architect.send("PREVIEW", f"OK preview, not issued: {figures}")
+    architect.send("FINISH", f"OK {figures}")
+
+
 def main():
     folder = "data"
     server = start_server(folder)
@@ -260,6 +280,7 @@ def main():
         kill(key)
         after_a_wind(example_through(5), kill)
         with_other_weights(kill)
+        after_a_preview(kill)
 
         switch_to("earlier_data")
         earlier_tests()
