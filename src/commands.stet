@@ -44,6 +44,14 @@ pub fn run(edit inclining: Inclining, command: Command) -> Answer {
     }
   }
 
+  // FINISH is accepted just when a preview would be, and issues the same figures.
+  claim if command is :finish {
+    match (some((old inclining).preview()) catch _ { none }) {
+      some(figures) => succeeds and inclining.stage == :finished(figures)
+      none => fails
+    }
+  }
+
   match command {
     :hull(particulars) => {
       inclining.set_particulars(particulars)

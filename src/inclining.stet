@@ -39,7 +39,7 @@ pub spec fn may_become(before: Inclining, after: Inclining) -> Bool {
   result_is_earned_and_final = if before.stage is :finished(_) {
     identical(after, before)
   } else {
-    after.stage is not :finished(_) or has_earned_result(after)
+    if after.stage is :finished(issued) { has_earned(after, issued) }
   }
 
   (continues_run(before, after) or is_abandonment(before, after))
@@ -123,15 +123,14 @@ spec fn has_weights_aboard(inclining: Inclining) -> Bool {
 // She has been tilted both ways and returned, both largest tilts are checked, every repeat is in,
 // the readings that count agree, the empty ship follows from her own survey and weights, and both
 // centers are inside the hull.
-spec fn has_earned_result(tested: Inclining) -> Bool {
+spec fn has_earned(tested: Inclining, figures: Outcome) -> Bool {
   test_weights = tested.deck.weights.map(weight => weight.start)
   readiness.is_fully_inclined(tested.deck, tested.logbook)
     and readiness.is_checked_both_ways(tested.logbook)
     and readiness.is_consistent(tested.logbook)
-    and tested.stage is :finished(issued)
-    and tested.survey.is_empty_ship(issued.empty, issued.tested, test_weights)
-    and is_inside(issued.tested, tested.hull)
-    and is_inside(issued.empty, tested.hull)
+    and tested.survey.is_empty_ship(figures.empty, figures.tested, test_weights)
+    and is_inside(figures.tested, tested.hull)
+    and is_inside(figures.empty, tested.hull)
 }
 
 spec fn is_inside(ship: Load, hull: Hull) -> Bool {
@@ -352,6 +351,8 @@ pub fn Inclining.abandon(edit self, remark: Label) {
 
 // Returns what FINISH would issue. Those are a result's figures, so they have to be earned too.
 pub fn Inclining.preview(self) -> Outcome {
+  claim if succeeds { @stage is :moving and has_earned(self, result) }
+
   if @stage is :finished(_) {
     fail Refusal(:late, "the result has been issued, and the REPORT has it")
   }
@@ -367,6 +368,9 @@ pub fn Inclining.finish(edit self) -> Outcome {
   claim if succeeds {
     @survey.is_empty_ship(result.empty, result.tested, @deck.weights.map(weight => weight.start))
   }
+
+  // It's accepted just when a preview would be, and has the same figures.
+  claim (some((old self).preview()) catch _ { none }) == if succeeds { some(result) } else { none }
 
   // The result rests only on the last run's readings, and on the drafts that stand.
   claim before outcome.work_out(hull, _, _, _, readings) {

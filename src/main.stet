@@ -8,6 +8,7 @@ import system
 import tasks
 import server/listener
 import server/saved_state
+import ./preview
 import ./privacy
 import ./replies
 import ./state { database, State }

@@ -24,8 +24,8 @@ pub fn apply(edit saved: State, access: Access, command: Command) -> Answer {
 pub type View = opening | deck | preview | report
 
 pub fn show(saved: State, access: Access, view: View) -> Answer {
-  // A key always opens its test, and the report that it gets has every reason that's stored.
-  // Only a preview may be refused for another reason.
+  // A key always opens its test, though a preview may be refused. The report that it gets has every
+  // reason that's stored.
   claim if succeeds { saved.stored(access.id) is not none }
   claim if fails { saved.stored(access.id) is none or view is :preview }
   claim if succeeds and view is :report and saved.stored(access.id) is some(stored) {

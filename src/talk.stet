@@ -5,6 +5,7 @@ import net
 import server/listener
 import server/rate
 import server/rules
+import server/saved_state
 import ./protocol { Answer, Command, Request }
 import ./refusal { Refusal }
 import ./replies
@@ -81,6 +82,9 @@ fn Session.run(edit self, request: Request) -> Turn {
   claim @opened == old @opened
     or (request is :open(key) and @opened == some(Access(key)))
     or any replies.start(_, fresh, _) returned _ { @opened == some(Access(fresh)) }
+
+  // A PREVIEW changes nothing.
+  claim if request is :preview { saved_state.Database.change never called }
 
   answer = match request {
     :new(ship) => @start(ship)
