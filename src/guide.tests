@@ -1,7 +1,8 @@
 import random
 import ./barge {
-  after, calm, calm_result, example_with_a_and_c, example_with_b, inclined, one_tilt_each_way,
-  prepared_lines, read, send, send_all, two_weights_result,
+  after, calm, calm_result, example_before_readings, example_through, example_with_a_and_c,
+  example_with_b, inclined, one_tilt_each_way, prepared_lines, read, send, send_all,
+  two_weights_result,
 }
 import ./hull { Particulars }
 import ./units
@@ -687,4 +688,19 @@ test "when the figures lead to no ship, the prompt doesn't ask for FINISH" {
   send_all(edit inclining, ["REMOVE ballast 1500 30 0 1"])
   expect next_step(inclining)
     == "REPORT to find the figure to correct, since the survey leaves an empty ship of -60.000 t"
+}
+
+// ## What the readings can't show
+
+test "a prompt for a new reading asks for slack moorings, and one for a repeat keeps its own advice" {
+  var inclining = example_before_readings()
+  how = "in mm, on battens that read higher to starboard, with the moorings slack"
+  expect next_step(inclining) == "READ 1 <fore> <aft> {how}"
+  send_all(edit inclining, ["READ 1 500 300", "MOVE a -5 5"])
+  expect next_step(inclining) == "READ 3 <fore> <aft> {how}"
+
+  expect next_step(example_through(7))
+    == "READ 8 <fore> <aft> to repeat reading 7, once the wind has settled"
+  expect next_step(example_through(14))
+    == "READ 15 <fore> <aft> to repeat reading 14, once the moorings are slack"
 }
