@@ -704,3 +704,29 @@ test "a prompt for a new reading asks for slack moorings, and one for a repeat k
   expect next_step(example_through(14))
     == "READ 15 <fore> <aft> to repeat reading 14, once the moorings are slack"
 }
+
+type Percent = Int where 1 <= it <= 60
+
+// The moorings may come taut at any move, and this architect only sees to them when told to.
+test "moorings that would shorten every swing alike never reach the result" (
+  port: Stack,
+  starboard: Stack,
+  held: Percent,
+) {
+  var inclining = begun_with(port, starboard, 2)
+  send_all(
+    edit inclining,
+    each(
+      List<Text>(),
+      ["READ 1 500 300", "MOVE s0 5 -2"],
+      ["ABANDON rain", "SURVEYED", "AFLOAT 2 2 1.025 0", "BEGIN"],
+    ),
+  )
+  _ = obey_with(edit inclining, (edit ship, prompt) => {
+    swing = ship.deck.moment() / 738_000
+    read(edit ship, if prompt.contains("moorings") { 0 } else { -swing * held / 100 })
+  })
+
+  expect (F64(inclining.finish().gm) - 2.5).abs() <= 0.002
+  expect rejected_steps(inclining).is_empty()
+}
