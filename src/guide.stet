@@ -130,8 +130,10 @@ table precaution(cause: Cause) -> Str {
 }
 
 fn reading(inclining: Inclining) -> Text? {
+  // Moorings that shorten every swing alike don't show in the readings, so the warning comes first.
   if not inclining.logbook.is_read_since_last_move(inclining.deck) {
-    return "{read_command(inclining)} in mm, on battens that read higher to starboard"
+    return "{read_command(inclining)} in mm, on battens that read higher to starboard, with the "
+      + "moorings slack"
   }
 
   if not has_just_bent(inclining.logbook) { return none }
