@@ -1,8 +1,8 @@
 import random
 import ./barge {
-  after, calm, calm_result, example_before_readings, example_through, example_with_a_and_c,
-  example_with_b, inclined, one_tilt_each_way, prepared_lines, read, send, send_all,
-  two_weights_result,
+  after, calm, calm_result, example_before_readings, example_lines, example_through,
+  example_with_a_and_c, example_with_b, inclined, one_tilt_each_way, prepared_lines, read, send,
+  send_all, two_weights_result,
 }
 import ./hull { Particulars }
 import ./units
@@ -729,4 +729,16 @@ test "moorings that would shorten every swing alike never reach the result" (
 
   expect (F64(inclining.finish().gm) - 2.5).abs() <= 0.002
   expect rejected_steps(inclining).is_empty()
+}
+
+// ## What the entries can't show
+
+test "the first run's prompt for the drafts, and HELP, ask for the test weights to be aboard" {
+  expect next_step(after(example_lines()[..4]))
+    == "AFLOAT <aft-draft> <forward-draft> <density> <list> once every ROW is in, with the test "
+      + "weights aboard in their starting places"
+  expect protocol.help().any(line => {
+    line.starts_with("AFLOAT ")
+      and line.ends_with("  say how she floats with the test weights aboard")
+  })
 }
