@@ -2,7 +2,7 @@ import random
 import ./barge {
   after, calm, calm_result, example_before_readings, example_lines, example_through,
   example_with_a_and_c, example_with_b, inclined, one_tilt_each_way, prepared_lines, read, send,
-  send_all, two_weights_result,
+  send_all, table_lines, two_weights_result,
 }
 import ./hull { Particulars }
 import ./units
@@ -167,8 +167,8 @@ type ToleranceMm = Int where 2 <= it <= 10
 // How much more than five times the tolerance a reading is spoiled by, in millimetres.
 type Excess = Int where 0 <= it <= 70
 
-fn begun_with(port: [Kilograms], starboard: [Kilograms], tolerance: ToleranceMm) -> Inclining {
-  var lines = prepared_lines.filter(line => not line.starts_with("WEIGHT"))
+fn weight_lines(port: [Kilograms], starboard: [Kilograms]) -> List<Text> {
+  var lines = List<Text>()
   for i, mass in port {
     lines.push("WEIGHT p{i} {units.Tonnes.units(mass)} 30 -5 4.5")
   }
@@ -177,7 +177,12 @@ fn begun_with(port: [Kilograms], starboard: [Kilograms], tolerance: ToleranceMm)
     lines.push("WEIGHT s{i} {units.Tonnes.units(mass)} 30 5 4.5")
   }
 
-  after(lines + ["TOLERANCE {tolerance}", "BEGIN"])
+  lines
+}
+
+fn begun_with(port: [Kilograms], starboard: [Kilograms], tolerance: ToleranceMm) -> Inclining {
+  others = prepared_lines.filter(line => not line.starts_with("WEIGHT"))
+  after(others + weight_lines(port, starboard) + ["TOLERANCE {tolerance}", "BEGIN"])
 }
 
 fn rejected_steps(inclining: Inclining) -> List<Int> {
@@ -741,4 +746,48 @@ test "the first run's prompt for the drafts, and HELP, ask for the test weights 
     line.starts_with("AFLOAT ")
       and line.ends_with("  say how she floats with the test weights aboard")
   })
+}
+
+// She displaces 1446.48 t without the test weights, and sinks a metre for each 738 t. This
+// architect has the weights aboard for the drafts only when told to.
+fn drafts_as_asked(prompt: Str, kilograms: Int) -> Text {
+  aboard = if prompt.contains("weights aboard") { F64(kilograms) / 1_000.0 } else { 0.0 }
+  draft = ((1_446.48 + aboard) / 738.0).to_fixed(3)
+  "AFLOAT {draft} {draft} 1.025 0"
+}
+
+// Makes the entries that the prompts ask for, through BEGIN.
+fn prepare_as_asked(edit inclining: Inclining, weights: [Text], kilograms: Int) {
+  while inclining.stage is :preparing {
+    prompt = next_step(inclining)
+    lines: List<Text> = match prompt.cut(' ').0 {
+      "HULL" | "ROW" => table_lines
+      "AFLOAT" => [drafts_as_asked(prompt, kilograms)]
+      "REMOVE" => ["REMOVE staging 6.48 40 0 9", "SURVEYED"]
+      "SURVEYED" => ["SURVEYED"]
+      "WEIGHT" => copy weights
+      "PENDULUM" => ["PENDULUM fore 5", "PENDULUM aft 4"]
+      "BEGIN" => ["BEGIN"]
+      else => panic("the prompt is {prompt}")
+    }
+
+    send_all(edit inclining, lines)
+  }
+}
+
+test "entries that are made just as the prompts ask give her true weight, in any run" (
+  port: Stack,
+  starboard: Stack,
+) {
+  (weights, kilograms) = (weight_lines(port, starboard), port.sum() + starboard.sum())
+  var inclining = after([])
+  prepare_as_asked(edit inclining, weights, kilograms)
+  if each(false, true) {
+    send_all(edit inclining, ["ABANDON rain"])
+    prepare_as_asked(edit inclining, weights, kilograms)
+  }
+
+  // The drafts are only to the millimetre, and half of one is 0.369 t.
+  _ = obey(edit inclining, [])
+  expect (inclining.finish().empty.mass.units - 1_440_000).abs() <= 369
 }
