@@ -32,7 +32,11 @@ fn preparation(inclining: Inclining) -> Text? {
     return "{Verb.row.usage()} for each line of the flotation table"
   }
 
-  if hull.waterline is none { return "{Verb.afloat.usage()} once every ROW is in" }
+  if hull.waterline is none {
+    return "{Verb.afloat.usage()} once every ROW is in, with the test weights aboard in their "
+      + "starting places"
+  }
+
   _ = hull.flotation() catch refusal { return "ROW or AFLOAT, since {refusal.message}" }
   if not inclining.survey.is_complete {
     if not inclining.is_first_run() { return "SURVEYED once the survey has what's aboard now" }

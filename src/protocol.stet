@@ -46,7 +46,7 @@ pub table Verb | arguments: Str                            | purpose: Str {
   open         | "<key>"                                   | "return to a test, or join it"
   hull         | "<length> <breadth> <table-density>"      | "give the hull's particulars"
   row          | "<draft> <displacement> <KM> <LCB> <LCF> <MCT>" | "add a line of the flotation table"
-  afloat       | "<aft-draft> <forward-draft> <density> <list>" | "say how she floats today"
+  afloat       | "<aft-draft> <forward-draft> <density> <list>" | "say how she floats with the test weights aboard"
   remove       | "<item> <tonnes> <LCG> <TCG> <VCG>"       | "survey what doesn't belong aboard"
   add          | "<item> <tonnes> <LCG> <TCG> <VCG>"       | "survey what's missing"
   tank         | "<item> <tonnes> <LCG> <TCG> <VCG> <FSM>" | "survey a tank's contents"
