@@ -90,6 +90,9 @@ pub fn example_lines() -> List<Text> {
   example_text.cut_text("FINISH").0.lines()[1..].map(line => copy line)
 }
 
+// What FINISH issues after those lines.
+pub const usual_figures = "the empty ship weighs 1402.000 t; LCG 30.261 m, TCG 0.009 m, VCG 4.482 m"
+
 // Those lines with no aft pendulum, and with this length for the fore one.
 pub fn example_with_fore_alone(length: Str) -> List<Text> {
   example_lines().filter(line => not line.starts_with("PENDULUM aft")).map(line => {

@@ -748,6 +748,14 @@ test "the first run's prompt for the drafts, and HELP, ask for the test weights 
   })
 }
 
+test "each run's prompt for the survey leaves out the test weights" {
+  expect next_step(after(example_lines()[..5]))
+    == "REMOVE <item> <tonnes> <LCG> <TCG> <VCG>, ADD or TANK for each item but the test weights, "
+      + "and then SURVEYED"
+  expect next_step(after(example_lines() + ["ABANDON b is too hard to reach"]))
+    == "SURVEYED once the survey has what's aboard now, but for the test weights"
+}
+
 // She displaces 1446.48 t without the test weights, and sinks a metre for each 738 t. This
 // architect has the weights aboard for the drafts only when told to.
 fn drafts_as_asked(prompt: Str, kilograms: Int) -> Text {

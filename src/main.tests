@@ -1,7 +1,7 @@
 // These tests run the real main on a simulated network, disk and clock.
 import tasks
 import server/scenarios { checkpoint, power_loss, send_sigterm, set_disk_fault, start, write_bytes }
-import ./barge { calm_result, example_lines, prepared_lines }
+import ./barge { calm_result, example_lines, prepared_lines, usual_figures }
 import ./guide
 import ./inclining { Inclining }
 import ./protocol { Answer }
@@ -338,7 +338,6 @@ test "a key is written to neither the disk nor the log" {
 // ## PREVIEW
 
 const previewed = "OK preview, not issued: "
-const usual_figures = "the empty ship weighs 1402.000 t; LCG 30.261 m, TCG 0.009 m, VCG 4.482 m"
 
 // Starts a test, sends these lines and returns its key.
 fn play(connection: Str, lines: [Text]) -> Text {

@@ -1,4 +1,7 @@
-import ./barge { after, send }
+import ./barge {
+  after, drafts, example_lines, example_result, example_through, prepared_lines, send, send_all,
+  steady_run, usual_figures,
+}
 
 const tested = Load { mass: 1_000, lcg: 30, tcg: 0, vcg: 4 }
 
@@ -33,4 +36,84 @@ test "a second item of the same name doesn't replace the first" {
   expect send(edit inclining, "DROP ITEM staging") == "OK dropped staging from the survey"
   expect send(edit inclining, "DROP ITEM staging") == "ERR missing staging isn't in the survey"
   expect send(edit inclining, "SURVEYED") == "OK the survey has 0 items"
+}
+
+// ## A test weight isn't taken off twice
+
+const listed_as_a =
+  "ERR exists those are the figures of the test weight a, which is taken off already"
+
+const listed_as_block = "ERR exists those are the figures of block in the survey; DROP ITEM it first, or it's taken off twice"
+
+// Returns the example's lines up to this one, and those from it on.
+fn example_cut_at(line: Str) -> (List<Text>, List<Text>) {
+  lines = example_lines()
+  at = lines.find(line) else panic("no such line")
+  (copy lines[..at], copy lines[at..])
+}
+
+test "a REMOVE with a test weight's starting figures is refused, whatever its name" {
+  (so_far, rest) = example_cut_at("MOVE b -5 5")
+  var inclining = after(so_far)
+  for line in ["REMOVE a 7.38 28 -5 4.5", "REMOVE block 7.380 28 -5 4.50"] {
+    expect send(edit inclining, line) == listed_as_a
+  }
+
+  send_all(edit inclining, ["REMOVE a 7.38 28 -5 4.6", "ADD spare 7.38 28 -5 4.5"])
+  send_all(edit inclining, ["DROP ITEM a", "DROP ITEM spare"] + rest)
+  expect send(edit inclining, "FINISH") == "OK {usual_figures}"
+}
+
+test "a WEIGHT with a REMOVE's figures is refused until that's dropped" {
+  (so_far, rest) = example_cut_at("SURVEYED")
+  var inclining = after(so_far + ["REMOVE block 7.38 28 -5 4.5", "SURVEYED"])
+  expect send(edit inclining, "WEIGHT a 7.38 28 -5 4.5") == listed_as_block
+  send_all(edit inclining, ["DROP ITEM block"] + copy rest[1..])
+  expect send(edit inclining, "FINISH") == "OK {usual_figures}"
+}
+
+test "a weight that's dropped between runs, and stays aboard, can be surveyed" {
+  var inclining = example_through(19)
+  send_all(edit inclining, ["ABANDON b is too hard to reach"])
+  expect send(edit inclining, "REMOVE b 7.38 32 -5 4.5").starts_with("ERR exists")
+  send_all(edit inclining, [
+    "DROP WEIGHT b",
+    "REMOVE b 7.38 32 -5 4.5",
+    "SURVEYED",
+    drafts,
+    "BEGIN",
+  ])
+  steady_run(edit inclining)
+  expect send(edit inclining, "FINISH") == example_result
+}
+
+test "only a REMOVE and a weight that are the same in all four figures are refused" {
+  for figures in ["7.381 28 -5 4.5", "7.38 28.001 -5 4.5", "7.38 28 5 4.5", "7.38 28 -5 4.499"] {
+    _ = after(prepared_lines + ["BEGIN", "READ 1 0 0", "MOVE a -5 5", "REMOVE block {figures}"])
+    _ = after(["REMOVE block {figures}"] + prepared_lines)
+  }
+
+  for line in ["ADD spare 7.38 28 -5 4.5", "TANK water 7.38 28 -5 4.5 0"] {
+    _ = after(prepared_lines + [line])
+    _ = after([line] + prepared_lines)
+  }
+}
+
+test "any other reason to refuse a REMOVE or a WEIGHT comes first" {
+  var inclining = after(prepared_lines + ["REMOVE fender 1 30 7 4"])
+  expect send(edit inclining, "REMOVE staging 7.38 28 -5 4.5")
+    .starts_with("ERR exists staging is in")
+  expect send(edit inclining, "WEIGHT a 6.48 40 0 9").starts_with("ERR exists there's a weight")
+  expect send(edit inclining, "WEIGHT e 1 30 7 4").starts_with("ERR implausible")
+
+  send_all(edit inclining, List.filled_by(28, i => "WEIGHT w{i} 1 30 0 4"))
+  send_all(edit inclining, List.filled_by(1_998, i => "ADD i{i} 1 30 0 4"))
+  for line in ["WEIGHT e 6.48 40 0 9", "REMOVE block 7.38 28 -5 4.5"] {
+    expect send(edit inclining, line).starts_with("ERR full")
+  }
+
+  var finished = after(example_lines() + ["FINISH"])
+  for line in ["WEIGHT e 6.48 40 0 9", "REMOVE block 7.38 28 -5 4.5"] {
+    expect send(edit finished, line).starts_with("ERR late")
+  }
 }
