@@ -764,6 +764,16 @@ fn drafts_as_asked(prompt: Str, kilograms: Int) -> Text {
   "AFLOAT {draft} {draft} 1.025 0"
 }
 
+// Unless told to leave the test weights out, this architect lists them as one lump, which no
+// refusal can catch.
+fn survey_as_asked(prompt: Str, kilograms: Int) -> List<Text> {
+  if prompt.contains("but the test weights") or prompt.contains("but for the test weights") {
+    return ["SURVEYED"]
+  }
+
+  ["REMOVE blocks {units.Tonnes.units(kilograms)} 30 0 4.5", "SURVEYED"]
+}
+
 // Makes the entries that the prompts ask for, through BEGIN.
 fn prepare_as_asked(edit inclining: Inclining, weights: [Text], kilograms: Int) {
   while inclining.stage is :preparing {
@@ -771,8 +781,8 @@ fn prepare_as_asked(edit inclining: Inclining, weights: [Text], kilograms: Int) 
     lines: List<Text> = match prompt.cut(' ').0 {
       "HULL" | "ROW" => table_lines
       "AFLOAT" => [drafts_as_asked(prompt, kilograms)]
-      "REMOVE" => ["REMOVE staging 6.48 40 0 9", "SURVEYED"]
-      "SURVEYED" => ["SURVEYED"]
+      "REMOVE" => ["REMOVE staging 6.48 40 0 9"] + survey_as_asked(prompt, kilograms)
+      "SURVEYED" => survey_as_asked(prompt, kilograms)
       "WEIGHT" => copy weights
       "PENDULUM" => ["PENDULUM fore 5", "PENDULUM aft 4"]
       "BEGIN" => ["BEGIN"]

@@ -44,7 +44,22 @@ pub spec fn may_become(before: Inclining, after: Inclining) -> Bool {
 
   (continues_run(before, after) or is_abandonment(before, after))
     and stays_aboard
+    and lists_nothing_twice_anew(before, after)
     and result_is_earned_and_final
+}
+
+// A REMOVE and a test weight have the same four figures only if both were there already, as they
+// may be in a test that an earlier version saved.
+spec fn lists_nothing_twice_anew(before: Inclining, after: Inclining) -> Bool {
+  every item in after.survey.items {
+    every weight in after.deck.weights {
+      if item.kind is :remove and item.load == weight.start {
+        before.survey.items.has(item) and any earlier in before.deck.weights {
+          earlier.name == weight.name and earlier.start == weight.start
+        }
+      }
+    }
+  }
 }
 
 spec fn continues_run(before: Inclining, after: Inclining) -> Bool {
