@@ -20,6 +20,7 @@
 14. Nothing that I do later changes what an abandoned run shows.
 15. A PREVIEW changes nothing in my test.
 16. A result that's issued with nothing changed since my PREVIEW has exactly the figures that it showed.
+17. No new entry makes a REMOVE and a test weight the same in all four figures.
 
 ## Other rules
 - A suspect reading is more than the tolerance from the fitted line, on any pendulum's batten.
@@ -44,6 +45,6 @@
 - For a check that the usual pattern didn't give, the prompt starts from the starting arrangement, once she has been tilted both ways, and aims at half the largest moment. If a millimetre's travel is too coarse for that, it aims at twice that moment. If no place on the deck will do, it says what's wanting and names no move.
 - PREVIEW takes no step number, and has every correction that anybody has made. It's early before BEGIN, between runs and with no test open, and late after FINISH.
 - The prompt is advice. Any move that's allowed is accepted. It never names a move, a reading, an ABANDON or a FINISH that would be refused: once a quota leaves no way to a result, it says ABANDON, or NEW if that would be refused, and if the figures lead to no ship, or to a center outside the hull, it says why. The one exception is a test that an earlier version saved with a HULL too narrow for a rejected reading, whose repeat is over the side until I widen the HULL or abandon the run.
-- Items and weights have one-word names, in which case is ignored. A second item, weight or row with the same name or draft is refused. Numbers with too many decimals are refused, and not rounded.
+- Items and weights have one-word names, in which case is ignored. A second item, weight or row with the same name or draft is refused. A REMOVE or a WEIGHT is refused for having the other's figures only if there's no other reason to refuse it, and the refusal names the first such entry. An ADD or a TANK may have a weight's figures. Numbers with too many decimals are refused, and not rounded.
 - A NEW or an OPEN leaves the open test, even if it's refused. With no test open, a line that isn't a command ends the connection.
 - A test may have 2,000 rows, 2,000 items, 32 weights, 8 pendulums and ten runs. Each run may have 200 readings and 2,000 moves, among them the moves home before it. Until I abandon a run, the refusals call those the test's quotas. An address may start 100 tests in a day, and a restart of the server begins that count again. A line may have 1,024 bytes, and a connection may be idle for two hours.

@@ -70,7 +70,7 @@ pub fn run(edit inclining: Inclining, command: Command) -> Answer {
       Answer("she displaces {flotation.displacement} t at a draft of {flotation.draft} m")
     }
     :item(item) => {
-      inclining.survey_to_edit().add(item)
+      inclining.add_item(item)
       Answer("{item.name} is in the survey")
     }
     :drop_item(name) => {

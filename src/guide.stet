@@ -39,8 +39,11 @@ fn preparation(inclining: Inclining) -> Text? {
 
   _ = hull.flotation() catch refusal { return "ROW or AFLOAT, since {refusal.message}" }
   if not inclining.survey.is_complete {
-    if not inclining.is_first_run() { return "SURVEYED once the survey has what's aboard now" }
-    return "{Verb.remove.usage()}, ADD or TANK for each item, and then SURVEYED"
+    if not inclining.is_first_run() {
+      return "SURVEYED once the survey has what's aboard now, but for the test weights"
+    }
+
+    return "{Verb.remove.usage()}, ADD or TANK for each item but the test weights, and then SURVEYED"
   }
 
   if inclining.deck.weights.is_empty() {

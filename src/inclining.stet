@@ -8,7 +8,7 @@ import ./outcome { Outcome }
 import ./readiness
 import ./refusal { Refusal }
 import ./screening
-import ./survey { Survey }
+import ./survey { Item, Survey }
 import ./units { Label, Load, Mark, Name, Position, Tolerance }
 
 const max_runs = 10
@@ -222,11 +222,16 @@ pub fn Inclining.set_waterline(edit self, waterline: Waterline) -> Flotation {
   flotation
 }
 
+pub fn Inclining.add_item(edit self, item: Item) {
+  @check_unfinished()
+  @survey.add(item, @deck.weights)
+}
+
 // Only for the first run may the drafts be entered before the weights.
 pub fn Inclining.add_weight(edit self, name: Name, start: Load) {
   @check_preparing()
   @check_returned()
-  @deck.add(name, start, @hull.breadth())
+  @deck.add(name, start, @hull.breadth(), @survey.items)
   if not @is_first_run() { @has_stale_drafts = true }
 }
 

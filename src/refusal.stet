@@ -7,7 +7,7 @@ pub type Code =
   | unknown      // There's no such command.
   | usage        // An argument is missing, malformed or out of range.
   | missing      // Nothing has that key, name or number.
-  | exists       // Something already has that name.
+  | exists       // Something already has that name, or those figures.
   | implausible  // The figures can't all be true of a ship.
   | early        // Something else has to be done first.
   | late         // It's too late in the test for that.
