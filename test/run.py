@@ -174,6 +174,18 @@ def earlier_tests():
     architect.send("FINISH", "ERR early no counted reading checks")
 
 
+def listed_twice():
+    """listed_twice.tgz has the example up to BEGIN, from a build that let a REMOVE list a again."""
+    architect = opened("77317a18407406ec29ae15278240b857")
+    architect.send("REMOVE again 7.38 28 -5 4.5", "ERR exists")
+    architect.send("WEIGHT again 7.38 28 -5 4.5", "ERR exists")
+    for request in ["ADD spare 1 30 0 4", "DROP ITEM spare", "WEIGHT e 1 30 0 4", "DROP WEIGHT e"]:
+        architect.send(request)
+    for request in EXAMPLE[EXAMPLE.index("BEGIN"):EXAMPLE.index("FINISH")]:
+        architect.send(request)
+    architect.send("FINISH", "OK the empty ship weighs 1394.620 t")
+
+
 def example_through(reading):
     architect = Architect()
     key = architect.send(EXAMPLE[0]).split()[1]
@@ -287,6 +299,9 @@ def main():
 
         switch_to("before_runs")  # It's from the last build that had no ABANDON.
         after_a_wind("05f51b9f09acbde29ee78a7e50ddfee2", kill)
+
+        switch_to("listed_twice")
+        listed_twice()
     finally:
         server.kill()
 
