@@ -350,9 +350,8 @@ fn play(connection: Str, lines: [Text]) -> Text {
 test "a preview shows the figures as often as I ask, until FINISH issues them" {
   with_server(() => {
     _ = play("ann", example_lines())
-    prompt = "NEXT FINISH, which is final, so check the PREVIEW and the REPORT first\n"
     before = exchange("ann", "REPORT")
-    expect before.ends_with("  not issued\n{prompt}")
+    expect before.ends_with("  not issued\n{finish_prompt}")
 
     for _ in 0..2 {
       expect exchange("ann", "PREVIEW") == """
@@ -361,7 +360,7 @@ test "a preview shows the figures as often as I ask, until FINISH issues them" {
           ship         tonnes   LCG m  TCG m  VCG m
           as tested  1476.000  29.750  0.009  4.398
           empty      1402.000  30.261  0.009  4.482
-        {prompt}
+        {finish_prompt}
         """
     }
 
@@ -388,8 +387,7 @@ test "a preview has the corrections that somebody else has made" {
 }
 
 test "a preview that races a correction is wholly before it or wholly after it" {
-  correction = "AFLOAT 2.05 1.95 1.000 0.2"
-  either = [example_lines(), example_lines() + [correction]].map(lines => {
+  either = [example_lines(), example_lines() + [fresh_water]].map(lines => {
     var inclining = barge.after(lines)
     barge.send(edit inclining, "PREVIEW") + "\n"
   })
@@ -398,7 +396,7 @@ test "a preview that races a correction is wholly before it or wholly after it" 
     join_test("bo", play("ann", example_lines()))
     (shown, corrected) = simulate(
       only: [],
-      () => tasks.all(() => exchange("ann", "PREVIEW"), () => send("bo", correction)),
+      () => tasks.all(() => exchange("ann", "PREVIEW"), () => send("bo", fresh_water)),
     )
     expect corrected.starts_with("OK") and either.has(shown.cut_text("NEXT ").0)
     expect exchange("ann", "PREVIEW").cut_text("NEXT ").0 == either[1]
@@ -411,6 +409,70 @@ test "a preview saves nothing, so it works when the disk is full" {
     set_disk_fault(:full)
     expect send("ann", "PREVIEW") == previewed + usual_figures
     expect send("ann", "FINISH").starts_with("ERR down")
+  })
+}
+
+// ## FINISH after a PREVIEW
+
+const finish_prompt = "NEXT FINISH, which is final, so check the PREVIEW and the REPORT first\n"
+const preview_prompt = "NEXT PREVIEW again, since the figures have changed\n"
+const stale = "ERR stale the figures have changed since your PREVIEW"
+const fresh_water = "AFLOAT 2.05 1.95 1.000 0.2"
+
+const fresh_water_figures =
+  "the empty ship weighs 1366.000 t; LCG 30.275 m, TCG 0.009 m, VCG 4.416 m"
+
+// Plays the example as far as a PREVIEW, and returns its key.
+fn preview_example(connection: Str) -> Text {
+  key = play(connection, example_lines())
+  expect send(connection, "PREVIEW") == previewed + usual_figures
+  key
+}
+
+test "FINISH is refused while somebody else's change leaves figures that I haven't seen" {
+  with_server(() => {
+    join_test("bo", preview_example("ann"))
+    expect exchange("bo", "DROP ITEM fuel").ends_with(finish_prompt)
+    expect exchange("ann", "FINISH") == "{stale}\n{preview_prompt}"
+    expect exchange("ann", "REPORT").ends_with("  not issued\n{preview_prompt}")
+
+    expect send("bo", "TANK fuel 40 10 0 1 147.6").starts_with("OK")
+    expect send("ann", "FINISH") == "OK {usual_figures}"
+  })
+}
+
+test "after my own change, FINISH needs a new PREVIEW, and its other refusals come first" {
+  with_server(() => {
+    _ = preview_example("ann")
+    expect exchange("ann", fresh_water).ends_with(preview_prompt)
+    expect send("ann", "FINISH") == stale
+
+    expect send("ann", "MOVE a -5 5").starts_with("OK")
+    for line in ["PREVIEW", "FINISH"] { expect send("ann", line).starts_with("ERR early") }
+    for line in ["READ 21 600 380", "MOVE a 5 -5", "READ 23 500 300"] {
+      expect send("ann", line).starts_with("OK")
+    }
+
+    expect send("ann", "FINISH") == stale
+    figures = send("ann", "PREVIEW").trim_prefix(previewed)
+    expect figures.starts_with("the empty ship weighs 1366.000 t")
+    expect send("ann", "FINISH") == "OK {figures}"
+  })
+}
+
+test "after an OPEN or a NEW, or on a new connection, no earlier preview counts" {
+  with_server(() => {
+    key = preview_example("ann")
+    expect send("ann", fresh_water).starts_with("OK")
+    (who, lines) = each(
+      ("ann", List<Text>.filled(1, "OPEN {key}")),
+      ("ann", ["NEW Tern"] + example_lines() + [fresh_water]),
+      ("bo", ["OPEN {key}"]),
+    )
+    connect("bo")
+    for line in lines { expect send(who, line).starts_with("OK") }
+    expect exchange(who, "").ends_with(finish_prompt)
+    expect send(who, "FINISH") == "OK {fresh_water_figures}"
   })
 }
 
