@@ -23,6 +23,11 @@ fn exchange(connection: Str, request: Str) -> Text {
   write_bytes(connection, "{request}\n", 10s).bytes().utf8_lossy()
 }
 
+// Returns the whole reply, without its prompt.
+fn answer(connection: Str, request: Str) -> Text {
+  exchange(connection, request).cut_text("NEXT ").0
+}
+
 // Returns the reply's first line.
 fn send(connection: Str, request: Str) -> Text { exchange(connection, request).cut('\n').0 }
 
@@ -225,7 +230,7 @@ test "whatever fails, a reading, a strike, an ABANDON or a result is saved whole
     start([])
 
     join_test("bo", key)
-    found = exchange("bo", "REPORT").cut_text("NEXT ").0
+    found = answer("bo", "REPORT")
     expect found == report_of(with_it)
       or (found == report_of(without) and not reply.starts_with("OK"))
   })
@@ -399,7 +404,7 @@ test "a preview that races a correction is wholly before it or wholly after it" 
       () => tasks.all(() => exchange("ann", "PREVIEW"), () => send("bo", fresh_water)),
     )
     expect corrected.starts_with("OK") and either.has(shown.cut_text("NEXT ").0)
-    expect exchange("ann", "PREVIEW").cut_text("NEXT ").0 == either[1]
+    expect answer("ann", "PREVIEW") == either[1]
   })
 }
 
@@ -473,6 +478,73 @@ test "after an OPEN or a NEW, or on a new connection, no earlier preview counts"
     for line in lines { expect send(who, line).starts_with("OK") }
     expect exchange(who, "").ends_with(finish_prompt)
     expect send(who, "FINISH") == "OK {fresh_water_figures}"
+  })
+}
+
+// Each is some lines, of which any may be refused. The one to the heights changes KM and the free
+// surface correction, and leaves the empty ship as she was.
+table Change | lines: Str {
+  drop_fuel  | "DROP ITEM fuel"
+  add_fuel   | "TANK fuel 40 10 0 1 147.6"
+  fresh      | "AFLOAT 2.05 1.95 1.000 0.2"
+  salt       | "AFLOAT 2.05 1.95 1.025 0.2"
+  heights    | "DROP ROW 2;ROW 2 1476 7.1 30 30 36.9;DROP ITEM fuel;TANK fuel 40 10 0 1 295.2"
+  wider      | "HULL 60 13 1.025"
+  reading    | "READ 20 501 301"
+  disagree   | "PENDULUM aft 4.4"
+  agree      | "PENDULUM aft 4"
+  abandon    | "ABANDON rain;SURVEYED;AFLOAT 2.05 1.95 1.025 0.2;BEGIN"
+}
+
+type Deed = change(Change) | preview | reopen | finish
+type Deeds = List<(Bool, Deed)> where it.size <= 10
+
+test "whoever changes what, my FINISH issues the figures that I last saw, or nothing" (
+  deeds: Deeds,
+) {
+  set_time_limit(120s)
+  with_server(() => {
+    key = play("ann", example_lines())
+    for joiner in ["bo", "onlooker"] { join_test(joiner, key) }
+    var seen = Map.of_pairs([("ann", answer("ann", "PREVIEW"))])
+
+    for (is_ann, deed) in deeds + [(true, :finish), (false, :finish)] {
+      who = if is_ann { "ann" } else { "bo" }
+      now = answer("onlooker", "PREVIEW")
+      match deed {
+        :change(change) => for line in change.lines.split(';') { _ = send(who, line) }
+        :preview => {
+          expect answer(who, "PREVIEW") == now
+          if now.starts_with("OK") { seen[who] = now }
+        }
+        :reopen => {
+          expect send(who, "OPEN {key}").starts_with("OK")
+          _ = seen.swap_remove(who)
+        }
+        :finish if now.starts_with("ERR") => expect answer(who, "FINISH") == now
+        :finish if seen.get(who) is some(last) and last != now =>
+          expect exchange(who, "FINISH") == "{stale}\n{preview_prompt}"
+        :finish => {
+          expect exchange(who, "").ends_with(finish_prompt)
+          expect send(who, "FINISH").starts_with("OK")
+          expect answer(who, "REPORT").ends_with("== Result\n{now.cut('\n').1 else ""}")
+          return
+        }
+      }
+    }
+  })
+}
+
+test "a FINISH that races a correction issues what I saw, or nothing" {
+  with_server(() => {
+    join_test("bo", preview_example("ann"))
+    (dropped, issued) = simulate(
+      only: [],
+      () => tasks.all(() => send("bo", "DROP ITEM fuel"), () => send("ann", "FINISH")),
+    )
+    was_finished_first = issued == "OK {usual_figures}" and dropped.starts_with("ERR late")
+    was_dropped_first = issued == stale and dropped.starts_with("OK")
+    expect was_finished_first or was_dropped_first
   })
 }
 
