@@ -19,7 +19,7 @@
 13. My result rests only on the last run's readings, and on drafts entered for that run's weights. That run earns it alone, by all the rules above. In the first run, the drafts may be entered before the weights.
 14. Nothing that I do later changes what an abandoned run shows.
 15. A PREVIEW changes nothing in my test.
-16. A result that's issued with nothing changed since my PREVIEW has exactly the figures that it showed.
+16. Once I've been shown a PREVIEW, my FINISH issues the figures that I last saw, or nothing. A NEW, an OPEN or a new connection starts with none shown.
 17. No new entry makes a REMOVE and a test weight the same in all four figures.
 
 ## Other rules
@@ -44,6 +44,7 @@
 - A missing check is the last reason for `ERR early`, and the refusal names each side that lacks one.
 - For a check that the usual pattern didn't give, the prompt starts from the starting arrangement, once she has been tilted both ways, and aims at half the largest moment. If a millimetre's travel is too coarse for that, it aims at twice that moment. If no place on the deck will do, it says what's wanting and names no move.
 - PREVIEW takes no step number, and has every correction that anybody has made. It's early before BEGIN, between runs and with no test open, and late after FINISH.
+- The figures that I was last shown still count after a PREVIEW that's refused, and after an ABANDON. A change that leaves them all as they were, or that's undone, needs no new PREVIEW.
 - The prompt is advice. Any move that's allowed is accepted. It never names a move, a reading, an ABANDON or a FINISH that would be refused: once a quota leaves no way to a result, it says ABANDON, or NEW if that would be refused, and if the figures lead to no ship, or to a center outside the hull, it says why. The one exception is a test that an earlier version saved with a HULL too narrow for a rejected reading, whose repeat is over the side until I widen the HULL or abandon the run.
 - Items and weights have one-word names, in which case is ignored. A second item, weight or row with the same name or draft is refused. A REMOVE or a WEIGHT is refused for having the other's figures only if there's no other reason to refuse it, and the refusal names the first such entry. An ADD or a TANK may have a weight's figures. Numbers with too many decimals are refused, and not rounded.
 - A NEW or an OPEN leaves the open test, even if it's refused. With no test open, a line that isn't a command ends the connection.

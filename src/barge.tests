@@ -31,7 +31,7 @@ pub const prepared_lines: List<Text> = table_lines + [
 pub fn send(edit inclining: Inclining, line: Str) -> Text {
   var draft = copy inclining
   answer = match protocol.parse(line) {
-    :command(command) => commands.run(edit draft, command)
+    :command(command) => commands.run(edit draft, command, none)
     :preview => report.preview(draft.preview())
     else => panic("that isn't a command")
   } catch refusal {

@@ -3,11 +3,12 @@ import ./deck
 import ./fit
 import ./inclining { Inclining, is_abandonment, may_become }
 import ./logbook { Logbook, Reason }
+import ./outcome { Outcome }
 import ./protocol { Answer, Command }
 import ./report
 import ./units { to_tonne_metres }
 
-pub fn run(edit inclining: Inclining, command: Command) -> Answer {
+pub fn run(edit inclining: Inclining, command: Command, shown: Outcome?) -> Answer {
   claim may_become(old inclining, inclining)
   claim if succeeds { old inclining.stage is not :finished(_) }
 
@@ -44,11 +45,13 @@ pub fn run(edit inclining: Inclining, command: Command) -> Answer {
     }
   }
 
-  // FINISH is accepted just when a preview would be, and issues the same figures.
+  // FINISH is accepted just when a preview would be, and wouldn't differ from any that was shown.
+  // It issues the same figures.
   claim if command is :finish {
     match (some((old inclining).preview()) catch _ { none }) {
-      some(figures) => succeeds and inclining.stage == :finished(figures)
-      none => fails
+      some(figures) if shown is none or shown == figures =>
+        succeeds and inclining.stage == :finished(figures)
+      else => fails
     }
   }
 
@@ -125,7 +128,7 @@ pub fn run(edit inclining: Inclining, command: Command) -> Answer {
       inclining.abandon(remark)
       Answer("run {inclining.abandoned.size} is abandoned")
     }
-    :finish => Answer(inclining.finish().summary())
+    :finish => Answer(inclining.finish(shown).summary())
   }
 }
 

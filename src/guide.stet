@@ -3,6 +3,7 @@ import ./deck { Arrangement, Deck, max_moves, Weight }
 import ./fit
 import ./inclining { Inclining }
 import ./logbook { Cause, Logbook, max_readings, Reading }
+import ./outcome { Outcome }
 import ./protocol { Verb }
 import ./readiness { Side }
 import ./units { Length, Metres, Name, Position }
@@ -12,7 +13,8 @@ pub const no_test_open = "NEW <ship> to start a test, or OPEN <key> to return to
 // With this many of a run's readings rejected, it may be better to try another day.
 const many_rejections = 5
 
-pub fn next_step(inclining: Inclining) -> Text {
+// `shown` is the figures of this architect's latest PREVIEW, if there was one.
+pub fn next_step(inclining: Inclining, shown: Outcome? = none) -> Text {
   if inclining.stage is :finished(_) { return "REPORT, or QUIT" }
   if inclining.is_returning() {
     return out_of_steps(inclining) else move_back(inclining.deck)
@@ -22,7 +24,7 @@ pub fn next_step(inclining: Inclining) -> Text {
     else out_of_steps(inclining)
     else repeat_or_abandon(inclining)
     else reading(inclining)
-    else move_or_finish(inclining)
+    else move_or_finish(inclining, shown)
 }
 
 fn preparation(inclining: Inclining) -> Text? {
@@ -161,9 +163,9 @@ fn read_command(inclining: Inclining) -> Text {
 
 // The usual pattern takes the port weights across one at a time, brings them back, and then does
 // the same with the starboard ones.
-fn move_or_finish(inclining: Inclining) -> Text {
+fn move_or_finish(inclining: Inclining, shown: Outcome?) -> Text {
   deck = inclining.deck
-  obstacle = readiness.obstacle(deck, inclining.logbook) else return finish(inclining)
+  obstacle = readiness.obstacle(deck, inclining.logbook) else return finish(inclining, shown)
   match obstacle {
     :not_returned => {
       side: Side = if deck.moment() > 0 { :starboard } else { :port }
@@ -189,11 +191,12 @@ fn move_or_finish(inclining: Inclining) -> Text {
 }
 
 // Only working out the result shows whether the figures lead to a ship.
-fn finish(inclining: Inclining) -> Text {
-  _ = inclining.preview() catch refusal {
+fn finish(inclining: Inclining, shown: Outcome?) -> Text {
+  figures = inclining.preview() catch refusal {
     return "REPORT to find the figure to correct, since {refusal.message}"
   }
 
+  if figures.has_changed_since(shown) { return "PREVIEW again, since the figures have changed" }
   "FINISH, which is final, so check the PREVIEW and the REPORT first"
 }
 

@@ -383,14 +383,19 @@ pub fn Inclining.preview(self) -> Outcome {
   outcome.work_out(@hull, @survey, test_weights, @logbook.pendulums, @logbook.counted())
 }
 
-pub fn Inclining.finish(edit self) -> Outcome {
+// `shown` is the figures of the caller's latest PREVIEW, if there was one.
+pub fn Inclining.finish(edit self, shown: Outcome? = none) -> Outcome {
   claim if succeeds { @stage == :finished(result) and old @stage is :moving }
   claim if succeeds {
     @survey.is_empty_ship(result.empty, result.tested, @deck.weights.map(weight => weight.start))
   }
 
-  // It's accepted just when a preview would be, and has the same figures.
-  claim (some((old self).preview()) catch _ { none }) == if succeeds { some(result) } else { none }
+  // It's accepted just when a preview would be, and wouldn't differ from any that was shown. It has
+  // the same figures.
+  claim match (some((old self).preview()) catch _ { none }) {
+    some(figures) if shown is none or shown == figures => succeeds and result == figures
+    else => fails
+  }
 
   // The result rests only on the last run's readings, and on the drafts that stand.
   claim before outcome.work_out(hull, _, _, _, readings) {
@@ -399,6 +404,10 @@ pub fn Inclining.finish(edit self) -> Outcome {
 
   @check_unfinished()
   issued = @preview()
+  if issued.has_changed_since(shown) {
+    fail Refusal(:stale, "the figures have changed since your PREVIEW")
+  }
+
   @stage = :finished(issued)
   issued
 }

@@ -14,10 +14,10 @@ import ./replies
 import ./state { database, State }
 import ./talk
 
-// privacy.stet covers these four functions, so nothing else may reach a stored test.
+// privacy.stet covers these five functions, so nothing else may reach a stored test.
 claim never uses State.add except [replies.start]
 claim never uses State.replace except [replies.apply]
-claim never uses State.find except [replies.apply, replies.show, replies.prompt]
+claim never uses State.find except [replies.apply, replies.preview, replies.show, replies.prompt]
 
 data Options is cli.Cli {
   listen: net.Address,  // where architects connect

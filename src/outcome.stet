@@ -63,6 +63,11 @@ fn outside_hull(figures: [Text]) -> Refusal {
   Refusal(:implausible, "the center of gravity is outside the hull: {figures.join(", and ")}")
 }
 
+// A PREVIEW shows every one of these figures, so a change to any of them counts.
+pub fn Outcome.has_changed_since(self, shown: Outcome?) -> Bool {
+  shown is some(seen) and seen != self
+}
+
 pub fn Outcome.summary(self) -> Text {
   "the empty ship weighs {@empty.mass} t; LCG {@empty.lcg} m, TCG {@empty.tcg} m, VCG {@empty.vcg} m"
 }

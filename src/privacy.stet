@@ -1,5 +1,6 @@
 // Proves that nobody sees or changes a test without its key. Nothing calls this code.
 import sha256
+import ./outcome { Outcome }
 import ./protocol { Answer, Command }
 import ./refusal { Refusal }
 import ./replies { View }
@@ -7,17 +8,24 @@ import ./state { Access, State, TestId }
 import ./units { Label }
 
 // A case for each function of replies.stet. Add one for each new function there.
-pub type Use = start(ship: Label) | apply(Command) | show(View) | prompt | prompt_with_none_open
+pub type Use =
+  | start(ship: Label)
+  | apply(Command, shown: Outcome?)
+  | preview
+  | show(View)
+  | prompt(shown: Outcome?)
+  | prompt_with_none_open
 
-type Reply = answered(Answer) | prompted(Text) | refused(Refusal)
+type Reply = answered(Answer) | previewed(Outcome) | prompted(Text) | refused(Refusal)
 
 fn reply_to(edit saved: State, key: Str, use: Use) -> Reply {
   match use {
     :start(ship) => :answered(replies.start(edit saved, key, ship))
-    :apply(command) => :answered(replies.apply(edit saved, Access(key), command))
+    :apply(command, shown) => :answered(replies.apply(edit saved, Access(key), command, shown))
+    :preview => :previewed(replies.preview(saved, Access(key)))
     :show(view) => :answered(replies.show(saved, Access(key), view))
-    :prompt => :prompted(replies.prompt(saved, Access(key)))
-    :prompt_with_none_open => :prompted(replies.prompt(saved, none))
+    :prompt(shown) => :prompted(replies.prompt(saved, Access(key), shown))
+    :prompt_with_none_open => :prompted(replies.prompt(saved, none, none))
   } catch refusal {
     :refused(refusal)
   }

@@ -12,7 +12,7 @@ pub type Code =
   | early        // Something else has to be done first.
   | late         // It's too late in the test for that.
   | elsewhere    // The weight doesn't stand where the move says.
-  | stale        // The reading is for another step than the next one.
+  | stale        // A reading isn't for the next step, or the figures have changed since a PREVIEW.
   | full         // A quota has been reached.
 
 pub fn Refusal.new(code: Code, message: Str) -> Refusal { Refusal { code, message } }

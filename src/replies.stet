@@ -3,6 +3,7 @@
 import ./commands
 import ./guide
 import ./inclining { Inclining }
+import ./outcome { Outcome }
 import ./protocol { Answer, Command }
 import ./report
 import ./state { Access, State }
@@ -13,21 +14,22 @@ pub fn start(edit saved: State, key: Str, ship: Label) -> Answer {
   Answer("{key} is the key to the test of {ship}; keep it")
 }
 
-pub fn apply(edit saved: State, access: Access, command: Command) -> Answer {
+// `shown` is the figures that this person last saw in a PREVIEW of this test.
+pub fn apply(edit saved: State, access: Access, command: Command, shown: Outcome?) -> Answer {
   var inclining = saved.find(access)
-  answer = commands.run(edit inclining, command)
+  answer = commands.run(edit inclining, command, shown)
   saved.replace(access, inclining)
   answer
 }
 
-// The ways to look at a test without changing it.
-pub type View = opening | deck | preview | report
+pub fn preview(saved: State, access: Access) -> Outcome { saved.find(access).preview() }
+
+// The other ways to look at a test without changing it.
+pub type View = opening | deck | report
 
 pub fn show(saved: State, access: Access, view: View) -> Answer {
-  // A key always opens its test, though a preview may be refused. The report that it gets has every
-  // reason that's stored.
-  claim if succeeds { saved.stored(access.id) is not none }
-  claim if fails { saved.stored(access.id) is none or view is :preview }
+  // A key always opens its test. The report that it gets has every reason that's stored.
+  claim succeeds == (saved.stored(access.id) is not none)
   claim if succeeds and view is :report and saved.stored(access.id) is some(stored) {
     report.gives_every_reason(result.details, stored.logbook)
       and every run in stored.abandoned { report.gives_every_reason(result.details, run.logbook) }
@@ -37,7 +39,6 @@ pub fn show(saved: State, access: Access, view: View) -> Answer {
   match view {
     :opening => Answer("opened the test of {inclining.ship}")
     :deck => Answer { summary: "test weights", details: report.weights(inclining.deck) }
-    :preview => report.preview(inclining.preview())
     :report => Answer {
       summary: "inclining test of {inclining.ship}",
       details: report.lines(inclining),
@@ -45,7 +46,7 @@ pub fn show(saved: State, access: Access, view: View) -> Answer {
   }
 }
 
-pub fn prompt(saved: State, opened: Access?) -> Text {
+pub fn prompt(saved: State, opened: Access?, shown: Outcome?) -> Text {
   access = opened else return guide.no_test_open
-  guide.next_step(saved.find(access) catch _ { panic("a test is never removed") })
+  guide.next_step(saved.find(access) catch _ { panic("a test is never removed") }, shown)
 }

@@ -6,9 +6,11 @@ import server/listener
 import server/rate
 import server/rules
 import server/saved_state
+import ./outcome { Outcome }
 import ./protocol { Answer, Command, Request }
 import ./refusal { Refusal }
 import ./replies
+import ./report
 import ./state { Access, database }
 import ./units { Label }
 
@@ -22,7 +24,10 @@ pub const options: listener.Options = listener.Options {
   shutdown_timeout: 4s,
 }
 
-type Session { source: u64, opened: Access? = none }
+// The test that a connection has open, and the figures of its latest PREVIEW since then.
+type OpenTest { access: Access, shown: Outcome? = none }
+
+type Session { source: u64, opened: OpenTest? = none }
 
 // A reply, and what the connection does after it.
 type Turn = go_on(Text) | hang_up(Text)
@@ -74,14 +79,19 @@ fn Session.respond(edit self, line: [u8]) -> Turn {
 
 fn Session.run(edit self, request: Request) -> Turn {
   // A connection acts only on the test that it has open, or on the one whose key it has just given.
-  claim before replies.apply(_, access, _) { some(access) == old @opened }
+  claim before replies.apply(_, access, _, _) { some(access) == (old @opened)?.access }
+  claim before replies.preview(_, access) { some(access) == (old @opened)?.access }
   claim before replies.show(_, access, _) {
-    if request is :open(key) { access == Access(key) } else { some(access) == old @opened }
+    if request is :open(key) {
+      access == Access(key)
+    } else {
+      some(access) == (old @opened)?.access
+    }
   }
 
-  claim @opened == old @opened
-    or (request is :open(key) and @opened == some(Access(key)))
-    or any replies.start(_, fresh, _) returned _ { @opened == some(Access(fresh)) }
+  claim @opened?.access == (old @opened)?.access
+    or (request is :open(key) and @opened?.access == some(Access(key)))
+    or any replies.start(_, fresh, _) returned _ { @opened?.access == some(Access(fresh)) }
 
   // A PREVIEW changes nothing.
   claim if request is :preview { saved_state.Database.change never called }
@@ -89,10 +99,10 @@ fn Session.run(edit self, request: Request) -> Turn {
   answer = match request {
     :new(ship) => @start(ship)
     :open(key) => @open(key)
-    :command(command) => apply(@access(), command)
-    :deck => replies.show(database.state(), @access(), :deck)
-    :preview => replies.show(database.state(), @access(), :preview)
-    :report => replies.show(database.state(), @access(), :report)
+    :command(command) => apply(@open_test(), command)
+    :deck => replies.show(database.state(), @open_test().access, :deck)
+    :preview => @preview()
+    :report => replies.show(database.state(), @open_test().access, :report)
     :blank => Answer("ready")
     :help => Answer { summary: "commands", details: protocol.help() }
     :quit => return :hang_up("")
@@ -113,28 +123,38 @@ fn Session.start(edit self, ship: Label) -> Answer {
 
   key = codec.hex(Random.bytes(16))
   answer = database.change(rules.no_caller(), (saved, _) => replies.start(edit saved, key, ship))
-  @opened = Access(key)
+  @opened = OpenTest { access: Access(key) }
   answer
 }
 
 fn Session.open(edit self, key: Str) -> Answer {
   access = Access(key)
   answer = replies.show(database.state(), access, :opening)
-  @opened = access
+  @opened = OpenTest { access }
   answer
 }
 
-fn Session.access(self) -> Access {
+fn Session.preview(edit self) -> Answer {
+  access = @open_test().access
+  figures = replies.preview(database.state(), access)
+  @opened = OpenTest { access, shown: figures }
+  report.preview(figures)
+}
+
+fn Session.open_test(self) -> OpenTest {
   @opened else fail Refusal(:early, "start a NEW test or OPEN one first")
 }
 
 // The test is read and replaced in one change, so a command sees all that others did before it.
-fn apply(access: Access, command: Command) -> Answer {
-  database.change(rules.no_caller(), (saved, _) => replies.apply(edit saved, access, command))
+fn apply(opened: OpenTest, command: Command) -> Answer {
+  database.change(
+    rules.no_caller(),
+    (saved, _) => replies.apply(edit saved, opened.access, command, opened.shown),
+  )
 }
 
 fn Session.prompt(self) -> Text {
-  claim before replies.prompt(_, opened) { opened == @opened }
+  claim before replies.prompt(_, opened, _) { opened == @opened?.access }
 
-  replies.prompt(database.state(), @opened)
+  replies.prompt(database.state(), @opened?.access, @opened?.shown)
 }
