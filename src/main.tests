@@ -548,6 +548,29 @@ test "a FINISH that races a correction issues what I saw, or nothing" {
   })
 }
 
+// ## Leaving a test
+
+const unknown = "ERR unknown there's no such command; HELP lists them"
+
+test "a NEW or an OPEN that's run together or pasted with an odd character ends the connection" {
+  with_server(() => {
+    key = play("ann", example_lines())
+    for slip in ["NWE Barge", "# new ship"] {
+      expect exchange("ann", slip) == "{unknown}\n{finish_prompt}"
+    }
+
+    for i, line in ["NEWBarge", "\u{feff}NEW Barge", "NEW\u{a0}Barge", "open\u{3000}{key}"] {
+      join_test("paster {i}", key)
+      reply = write_bytes("paster {i}", "{line}\nHULL 70 14 1.025\n", 10s)
+      expect reply.bytes() == "{unknown}\nBYE\n" and reply.is_closed()
+    }
+
+    join_test("bo", key)
+    expect exchange("bo", "REPORT").contains("60.000 m by 12.000 m")
+    expect send("bo", "FINISH") == "OK {usual_figures}"
+  })
+}
+
 // ## Against tests that are kept apart
 
 type Person = ann | bo | cy
