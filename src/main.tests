@@ -571,6 +571,54 @@ test "a NEW or an OPEN that's run together or pasted with an odd character ends 
   })
 }
 
+// What a paste may bring with it. A byte by itself is a character in some other encoding.
+type Stray = space | tab | carriage_return | character(OutsideAscii) | byte(HighByte)
+type OutsideAscii = Char where Int(it) >= 128
+type HighByte = u8 where it >= 128
+type Strays = List<Stray> where it.size <= 4
+type Rest = List<u8> where it.size <= 12 and not it.has('\n')
+
+fn Stray.bytes(self) -> List<u8> {
+  match self {
+    :space => [' ']
+    :tab => ['\t']
+    :carriage_return => ['\r']
+    :character(char) => concat(["{char}"])
+    :byte(value) => [value]
+  }
+}
+
+test "whatever is around a NEW or an OPEN, the lines after it don't reach the test that was open" (
+  strays: Strays,
+  is_upper: [Bool; 4],
+  rest: Rest,
+) {
+  word = each("new", "open")
+  letters =
+    List.filled_by(word.size, i => if is_upper[i] { word[i].upper_ascii() } else { word[i] })
+  line = strays.flat_map(stray => stray.bytes()) + letters + rest
+
+  with_server(() => {
+    key = start_test("ann", "Tern")
+    reply = write_bytes("ann", concat([line, "\nHULL 70 14 1.025\n"]), 10s)
+    if reply.bytes().starts_with("ERR unknown") {
+      expect reply.bytes().cut('\n').1 == some("BYE\n".bytes) and reply.is_closed()
+    }
+
+    join_test("bo", key)
+    expect answer("bo", "REPORT") == report_of(Inclining("Tern"))
+  })
+}
+
+test "any other misspelling leaves the test open" {
+  slip = each("NE", "OPE N", "N\u{a0}EW Tern", "RENEW Tern", "-OPEN", "\u{feff}", "\u{feff}DECK")
+  with_server(() => {
+    _ = start_test("ann", "Tern")
+    expect send("ann", slip) == unknown
+    expect send("ann", "HULL 60 12 1.025").starts_with("OK")
+  })
+}
+
 // ## Against tests that are kept apart
 
 type Person = ann | bo | cy
