@@ -21,6 +21,7 @@
 15. A PREVIEW changes nothing in my test.
 16. Once I've been shown a PREVIEW, my FINISH issues the figures that I last saw, or nothing. A NEW, an OPEN or a new connection starts with none shown.
 17. No new entry makes a REMOVE and a test weight the same in all four figures.
+18. After a line that begins with NEW or OPEN, nothing reaches the test that I had open until I OPEN it again.
 
 ## Other rules
 - A suspect reading is more than the tolerance from the fitted line, on any pendulum's batten.
@@ -47,5 +48,5 @@
 - The figures that I was last shown still count after a PREVIEW that's refused, and after an ABANDON. A change that leaves them all as they were, or that's undone, needs no new PREVIEW.
 - The prompt is advice. Any move that's allowed is accepted. It never names a move, a reading, an ABANDON or a FINISH that would be refused: once a quota leaves no way to a result, it says ABANDON, or NEW if that would be refused, and if the figures lead to no ship, or to a center outside the hull, it says why. The one exception is a test that an earlier version saved with a HULL too narrow for a rejected reading, whose repeat is over the side until I widen the HULL or abandon the run.
 - Items and weights have one-word names, in which case is ignored. A second item, weight or row with the same name or draft is refused. A REMOVE or a WEIGHT is refused for having the other's figures only if there's no other reason to refuse it, and the refusal names the first such entry. An ADD or a TANK may have a weight's figures. Numbers with too many decimals are refused, and not rounded.
-- A NEW or an OPEN leaves the open test, even if it's refused. With no test open, a line that isn't a command ends the connection.
+- Before a NEW or an OPEN, a tab, a carriage return or a form feed counts as a space, and a byte that isn't UTF-8 as a character outside ASCII. With no test open, a line that isn't a command ends the connection.
 - A test may have 2,000 rows, 2,000 items, 32 weights, 8 pendulums and ten runs. Each run may have 200 readings and 2,000 moves, among them the moves home before it. Until I abandon a run, the refusals call those the test's quotas. An address may start 100 tests in a day, and a restart of the server begins that count again. A line may have 1,024 bytes, and a connection may be idle for two hours.

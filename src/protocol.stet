@@ -80,10 +80,11 @@ pub fn help() -> List<Text> {
   columns(Verb.all.map(verb => [verb.usage(), verb.purpose]), []) + conventions
 }
 
-// Returns whether the line begins with NEW or OPEN, even if the rest of it is malformed.
+// Returns whether the line begins with the letters NEW or OPEN, whatever follows them. A paste may
+// put a byte order mark or an odd space in front, so anything outside ASCII is passed over.
 pub fn names_a_test(line: [u8]) -> Bool {
-  first = line.words().first() else return false
-  [Verb.new, Verb.open].any(verb => first.equals_no_case_ascii(verb.name))
+  start = line.find_where(byte => byte < 128 and not byte.is_space()) else return false
+  [Verb.new, Verb.open].any(verb => line[start..].starts_with_no_case_ascii(verb.name))
 }
 
 pub fn parse(line: [u8]) -> Request {
