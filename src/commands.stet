@@ -45,6 +45,11 @@ pub fn run(edit inclining: Inclining, command: Command, shown: Outcome?) -> Answ
     }
   }
 
+  // Only FINISH issues a result, and its reply has that result's figures.
+  claim if succeeds and inclining.stage is :finished(issued) {
+    command is :finish and result == Answer(issued.summary())
+  }
+
   // FINISH is accepted just when a preview would be, and wouldn't differ from any that was shown.
   // It issues the same figures.
   claim if command is :finish {

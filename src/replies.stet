@@ -16,6 +16,13 @@ pub fn start(edit saved: State, key: Str, ship: Label) -> Answer {
 
 // `shown` is the figures that this person last saw in a PREVIEW of this test.
 pub fn apply(edit saved: State, access: Access, command: Command, shown: Outcome?) -> Answer {
+  // Whatever has changed since then, no command issues any other figures.
+  claim if succeeds
+      and shown is some(seen)
+      and saved.stored(access.id)?.stage is some(:finished(issued)) {
+    issued == seen and result == Answer(seen.summary())
+  }
+
   var inclining = saved.find(access)
   answer = commands.run(edit inclining, command, shown)
   saved.replace(access, inclining)

@@ -93,6 +93,18 @@ fn Session.run(edit self, request: Request) -> Turn {
     or (request is :open(key) and @opened?.access == some(Access(key)))
     or any replies.start(_, fresh, _) returned _ { @opened?.access == some(Access(fresh)) }
 
+  // The connection keeps the figures of each PREVIEW that it sends, until the next one, or a NEW or
+  // an OPEN. Every command is given them.
+  claim if succeeds and request is :preview {
+    @opened?.shown is some(figures) and result == :go_on(protocol.ok(report.preview(figures)))
+  } else if succeeds and request is :new(_) | :open(_) {
+    @opened?.shown is none
+  } else {
+    @opened == old @opened
+  }
+
+  claim before replies.apply(_, _, _, shown) { shown == (old @opened)?.shown }
+
   // A PREVIEW changes nothing.
   claim if request is :preview { saved_state.Database.change never called }
 
