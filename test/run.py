@@ -132,6 +132,10 @@ def largest_test(runs=1):
 
     figures = "the empty ship weighs 134000.000 t; LCG 200.000 m, TCG 0.000 m, VCG 20.000 m"
     architect.send("PREVIEW", f"OK preview, not issued: {figures}")
+    architect.send(f"DROP ITEM {name(1)}")
+    architect.send(f"REMOVE {name(1)} 2000 200 0 20", "ERR exists")
+    architect.send("FINISH", "ERR stale")
+    architect.send(f"REMOVE {name(1)} 1 200 0 20")
     architect.send("FINISH", f"OK {figures}")
     report = architect.send("REPORT")
     assert report.count(" is rejected; ") == spoiled
@@ -261,6 +265,17 @@ def after_a_preview(kill):
     architect.send("FINISH", f"OK {figures}")
 
 
+def after_a_paste():
+    """The server hangs up with lines unread, which mustn't cost me its reply."""
+    key = example_through(19)
+    for line in ["NEWBarge", "\ufeffNEW Barge", "NEW\u00a0Barge", f"open\u3000{key}"]:
+        with socket.create_connection(("127.0.0.1", PORT), timeout=60) as paster:
+            paster.sendall(f"OPEN {key}\n{line}\nHULL 70 14 1.025\nFINISH\n".encode())
+            replies = paster.makefile().read().splitlines()
+        assert replies[-2].startswith("ERR unknown") and replies[-1] == "BYE", replies
+    assert "1402.000 t; LCG 30.261 m, TCG 0.009 m, VCG 4.482 m" in opened(key).send("FINISH")
+
+
 def main():
     folder = "data"
     server = start_server(folder)
@@ -293,6 +308,7 @@ def main():
         after_a_wind(example_through(5), kill)
         with_other_weights(kill)
         after_a_preview(kill)
+        after_a_paste()
 
         switch_to("earlier_data")
         earlier_tests()
