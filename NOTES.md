@@ -1,7 +1,7 @@
 # Notes
 
 ## Open questions about the spec
-- **Should PREVIEW show figures before the run has earned a result?** The ticket asks for "the figures so far", but a preview has the very figures of a result, and rules 2, 4, 9, 10 and 11 keep those from me until they're earned. The ticket doesn't lift them, so during a run PREVIEW is refused whenever FINISH would be, with the same reason. That includes pendulums that show different tilts, since there's then no one GM to show. To see figures sooner, say which of those rules a preview may skip.
+None.
 
 ## Rules that must always hold
 1. During and between runs, a weight moves only from where it stands, and no other weight moves with it.
@@ -12,13 +12,13 @@
 6. Nothing that the server has confirmed is lost, and a result never changes once it's issued.
 7. Nobody sees or changes my test without its key.
 8. If I obey the prompts, a mooring that shortens only the outermost tilt to a side costs me repeats, and never a sound reading or my result. That's for a shortfall of five times the tolerance or more, with two or more weights a side, whose moments differ by up to a fifth, and other readings that are good to within two fifths of the tolerance.
-9. If I obey the prompts, a reading that a gust spoils never counts toward my result. It's rejected, even with one weight on a side. If I take a lone weight right across without its stop, the readings may not yet show which is wrong, so it still counts and I get no result. Reading that tilt again gets it rejected, as soon as she has been read both ways. That's for one gust of five times the tolerance or more (six, if the other readings are out by up to half the tolerance), and weights whose moments differ by up to a fifth.
+9. If I obey the prompts, a reading that a gust spoils never counts toward my result. It's rejected, even with one weight on a side. If I take a lone weight right across without its stop, the readings may not yet show which is wrong, so it still counts and I get no result. Reading that tilt again gets it rejected, as soon as she has been read both ways, if the other readings are good to within two fifths of the tolerance. That's all for one gust of five times the tolerance or more (six, if the other readings are out by up to half the tolerance), and weights whose moments differ by up to a fifth.
 10. No new result has a center of gravity outside the hull, for the ship as tested or the empty ship.
 11. I get no new result until the largest tilt to each side has been checked by a smaller one: a counted reading to that side, whose moment is from a third to three quarters of the largest counted one's.
 12. On a calm day, with weights that start on both sides and tilt her enough, obeying the prompts gets me my result.
 13. My result rests only on the last run's readings, and on drafts entered for that run's weights. That run earns it alone, by all the rules above. In the first run, the drafts may be entered before the weights.
 14. Nothing that I do later changes what an abandoned run shows.
-15. A PREVIEW changes nothing in my test.
+15. A PREVIEW changes nothing in my test. It skips no rule, and is refused whenever FINISH would be, unless that's only because the figures have changed since I last saw them.
 16. Once I've been shown a PREVIEW, my FINISH issues the figures that I last saw, or nothing. A NEW, an OPEN or a new connection starts with none shown.
 17. No new entry makes a REMOVE and a test weight the same in all four figures.
 18. After a line that begins with NEW or OPEN, nothing reaches the test that I had open until I OPEN it again.
