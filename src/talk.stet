@@ -60,6 +60,10 @@ pub fn send_goodbye(socket: net.Conn, reason: listener.EndReason) {
 }
 
 fn Session.respond(edit self, line: [u8]) -> Turn {
+  // Besides what a request does to it, the open test is only ever left, along with its figures.
+  claim before Session.run(session, _) { session.opened is none or session.opened == old @opened }
+  claim @opened is none or @opened == old @opened or Session.run returned _
+
   // If this line is refused, the ones that follow mustn't go to the ship that was open before.
   if protocol.names_a_test(line) { @opened = none }
 
@@ -96,7 +100,9 @@ fn Session.run(edit self, request: Request) -> Turn {
   // The connection keeps the figures of each PREVIEW that it sends, until the next one, or a NEW or
   // an OPEN. Every command is given them.
   claim if succeeds and request is :preview {
-    @opened?.shown is some(figures) and result == :go_on(protocol.ok(report.preview(figures)))
+    any replies.preview(_, _) returned figures {
+      @opened?.shown == some(figures) and result == :go_on(protocol.ok(report.preview(figures)))
+    }
   } else if succeeds and request is :new(_) | :open(_) {
     @opened?.shown is none
   } else {
