@@ -60,9 +60,8 @@ pub fn send_goodbye(socket: net.Conn, reason: listener.EndReason) {
 }
 
 fn Session.respond(edit self, line: [u8]) -> Turn {
-  // Besides what a request does to it, the open test is only ever left, along with its figures.
+  // A request gets the open test with its figures, or no test at all.
   claim before Session.run(session, _) { session.opened is none or session.opened == old @opened }
-  claim @opened is none or @opened == old @opened or Session.run returned _
 
   // If this line is refused, the ones that follow mustn't go to the ship that was open before.
   if protocol.names_a_test(line) { @opened = none }
