@@ -1,19 +1,18 @@
-import ./barge {
-  after, calm, drafts, example_before_readings, example_result, example_through, example_with,
-  inclined, prepared_lines, send, send_all, steady_run,
-}
 import ./guide
+import ./helpers/barge { calm, inclined, prepared_lines, steady_run }
+import ./helpers/dialogue { after, send, send_all }
+import ./helpers/example
 import ./inclining { Inclining }
 import ./report
 
-const begin_again: List<Text> = ["SURVEYED", drafts, "BEGIN"]
+const begin_again: List<Text> = ["SURVEYED", example.drafts, "BEGIN"]
 
 fn expect_refused(edit inclining: Inclining, code: Str, lines: [Text]) {
   for line in lines { expect send(edit inclining, line).words().get(1) == code }
 }
 
 test "after a wind, the weights go home and the next run gives the result" {
-  var inclining = example_through(5)
+  var inclining = example.through("READ 5")
   expect send(edit inclining, "ABANDON the wind got up") == "OK run 1 is abandoned"
   expect report.weights(inclining.deck)[1..].map(line => copy line.cut_last(' ').1)
     == [some("5.000"), some("5.000"), some("5.000"), some("5.000")]
@@ -21,7 +20,7 @@ test "after a wind, the weights go home and the next run gives the result" {
   expect_refused(edit inclining, "elsewhere", ["MOVE a -5 5"])
   expect_refused(edit inclining, "early", [
     "READ 6 700 460",
-    drafts,
+    example.drafts,
     "WEIGHT e 1 30 0 4",
     "DROP WEIGHT c",
     "BEGIN",
@@ -37,7 +36,7 @@ test "after a wind, the weights go home and the next run gives the result" {
   ])
 
   expect_refused(edit inclining, "early", ["BEGIN"])
-  send_all(edit inclining, [drafts])
+  send_all(edit inclining, [example.drafts])
   expect send(edit inclining, "BEGIN") == "ERR early end the survey with SURVEYED first"
   send_all(edit inclining, ["SURVEYED", "BEGIN"])
   expect guide.next_step(inclining).starts_with("READ 8 ")
@@ -45,7 +44,7 @@ test "after a wind, the weights go home and the next run gives the result" {
   expect_refused(edit inclining, "early", ["MOVE a -5 5"])
   steady_run(edit inclining)
   expect inclining.logbook.readings.all(reading => reading.counts())
-  expect send(edit inclining, "FINISH") == example_result
+  expect send(edit inclining, "FINISH") == example.true_result
   expect_refused(edit inclining, "late", ["ABANDON too late"])
 }
 
@@ -72,7 +71,7 @@ test "on the way home, any move is accepted, and so is an entry that doesn't nee
 }
 
 test "a run that could have finished lends the next one nothing" {
-  var inclining = example_through(19)
+  var inclining = example.through("READ 19")
   expect guide.next_step(inclining).starts_with("FINISH")
   send_all(edit inclining, ["ABANDON a barge was alongside"] + begin_again + ["READ 20 510 308"])
   expect_refused(edit inclining, "early", ["FINISH"])
@@ -81,7 +80,7 @@ test "a run that could have finished lends the next one nothing" {
   expect_refused(edit inclining, "late", ["STRIKE 7 doubtful"])
   expect_refused(edit inclining, "missing", ["STRIKE 2 a move"])
   steady_run(edit inclining)
-  expect send(edit inclining, "FINISH") == example_result
+  expect send(edit inclining, "FINISH") == example.true_result
   for line in [
     "remark: a barge was alongside",
     "reading 7 is rejected; wind suspected: fore hung 11.7 mm to starboard of the line",
@@ -105,10 +104,10 @@ test "an abandoned run doesn't restrict the hull, but a weight that's still away
 }
 
 test "a test may have ten runs, and the tenth can still give the result" {
-  var inclining = in_tenth_run(example_through(1))
+  var inclining = in_tenth_run(example.through("READ 1"))
   expect send(edit inclining, "ABANDON rain") == "ERR full a test may have 10 runs"
   steady_run(edit inclining)
-  expect send(edit inclining, "FINISH") == example_result
+  expect send(edit inclining, "FINISH") == example.true_result
   expect_refused(edit inclining, "late", ["ABANDON rain"])
 }
 
@@ -118,7 +117,7 @@ test "the prompts ask for the survey, any weight or pendulum that's lacking, and
   var inclining = inclined([0]), asked = List<Text>()
   send_all(edit inclining, ["ABANDON rain", "DROP PENDULUM fore", "DROP PENDULUM aft"])
   for weight in ["a", "b", "c", "d"] { send_all(edit inclining, ["DROP WEIGHT {weight}"]) }
-  for line in ["SURVEYED", "WEIGHT a 9 30 5 4", "PENDULUM mid 3", drafts, "BEGIN"] {
+  for line in ["SURVEYED", "WEIGHT a 9 30 5 4", "PENDULUM mid 3", example.drafts, "BEGIN"] {
     expect guide.next_step(inclining).cut(' ').0 == line.cut(' ').0
     send_all(edit inclining, [line])
   }
@@ -128,7 +127,7 @@ test "a SURVEYED on the way home counts, and an entry that's refused counts for 
   var inclining = inclined(calm[..2])
   send_all(edit inclining, ["ABANDON rain", "SURVEYED", "MOVE a 5 -5"])
   expect_refused(edit inclining, "early", ["AFLOAT 9 9 1.025 0", "BEGIN"])
-  send_all(edit inclining, [drafts])
+  send_all(edit inclining, [example.drafts])
   expect_refused(edit inclining, "exists", ["WEIGHT a 1 30 0 4"])
   expect_refused(edit inclining, "missing", ["DROP WEIGHT e"])
   send_all(edit inclining, ["BEGIN"])
@@ -138,7 +137,7 @@ test "a change of weights calls for new drafts, even if it's taken back" {
   var inclining = inclined([0])
   send_all(edit inclining, ["ABANDON rain", "SURVEYED"])
   for line in ["WEIGHT e 1 30 0 4", "DROP WEIGHT e"] {
-    send_all(edit inclining, [drafts, line])
+    send_all(edit inclining, [example.drafts, line])
     expect send(edit inclining, "BEGIN") == "ERR early enter this run's drafts with AFLOAT first"
   }
 }
@@ -150,13 +149,13 @@ fn first_run_of(inclining: Inclining) -> List<Text> {
 }
 
 test "the next run may have other weights, pendulums and tolerance, and needs no old repeat" {
-  var inclining = example_through(7)
+  var inclining = example.through("READ 7")
   send_all(edit inclining, ["ABANDON the crane is wanted elsewhere"])
   shown = first_run_of(inclining)
   send_all(edit inclining, [
     "MOVE b 5 -5",
     "SURVEYED",
-    drafts,
+    example.drafts,
     "DROP WEIGHT b",
     "DROP WEIGHT d",
     "DROP PENDULUM aft",
@@ -194,7 +193,7 @@ fn read_in_a_breeze(edit inclining: Inclining) {
 }
 
 test "in a breeze that stays, the fifth rejection brings the offer, and each run counts its own" {
-  var inclining = example_before_readings()
+  var inclining = example.through("BEGIN")
   read_in_a_breeze(edit inclining)
   prompt = guide.next_step(inclining)
   expect prompt.starts_with("READ 12 <fore> <aft> to repeat reading 11") and prompt.ends_with(offer)
@@ -208,7 +207,7 @@ test "in a breeze that stays, the fifth rejection brings the offer, and each run
   expect guide.next_step(windy_again).ends_with(offer)
 
   steady_run(edit inclining)
-  expect send(edit inclining, "FINISH") == example_result
+  expect send(edit inclining, "FINISH") == example.true_result
   for step in 7..=11 {
     expect report.lines(inclining)
       .has("reading {step} is rejected; wind suspected: fore hung 10.0 mm to starboard of the line")
@@ -216,7 +215,7 @@ test "in a breeze that stays, the fifth rejection brings the offer, and each run
 }
 
 test "the offer comes with a move for a repeat too, and ends once the repeat is in" {
-  var inclining = example_before_readings()
+  var inclining = example.through("BEGIN")
   read_in_a_breeze(edit inclining)
   send_all(edit inclining, ["MOVE b 5 -5"])
   expect guide.next_step(inclining) == "MOVE b -5.000 5.000 to repeat reading 7{offer}"
@@ -225,7 +224,7 @@ test "the offer comes with a move for a repeat too, and ends once the repeat is 
 }
 
 fn with_light_weights() -> Inclining {
-  example_with([
+  example.begun_with([
     "WEIGHT a 0.5 28 -5 4.5",
     "WEIGHT b 0.5 32 -5 4.5",
     "WEIGHT c 0.5 26 5 4.5",
@@ -244,7 +243,7 @@ test "weights that are too light bring the offer, and heavier ones need new draf
   send_all(edit inclining, [
     "ABANDON too little tilt",
     "SURVEYED",
-    drafts,
+    example.drafts,
     "WEIGHT e 14.76 30 -5 4.5",
     "WEIGHT f 14.76 30 5 4.5",
   ])
@@ -254,7 +253,7 @@ test "weights that are too light bring the offer, and heavier ones need new draf
 }
 
 test "in the tenth run, no prompt offers ABANDON" {
-  var windy = in_tenth_run(example_before_readings())
+  var windy = in_tenth_run(example.through("BEGIN"))
   read_in_a_breeze(edit windy)
   expect guide.next_step(windy).ends_with("STRIKE those")
 
@@ -272,7 +271,7 @@ fn use_up_readings(edit inclining: Inclining) {
 }
 
 test "each run has its own readings, and only the last ends in NEW" {
-  var inclining = example_before_readings()
+  var inclining = example.through("BEGIN")
   use_up_readings(edit inclining)
   prompt = guide.next_step(inclining)
   expect prompt.starts_with("ABANDON <remark> to start again") and not prompt.contains("NEW")
@@ -286,7 +285,7 @@ test "each run has its own readings, and only the last ends in NEW" {
   expect guide.next_step(spent).starts_with("NEW <ship> to start again, since a run may have 200 ")
 
   steady_run(edit inclining)
-  expect send(edit inclining, "FINISH") == example_result
+  expect send(edit inclining, "FINISH") == example.true_result
 }
 
 fn shuttle_c(edit inclining: Inclining, moves: Int) {
@@ -297,7 +296,7 @@ fn shuttle_c(edit inclining: Inclining, moves: Int) {
 }
 
 test "a run that's out of moves can still go home, on the next run's quota" {
-  var inclining = example_through(5)
+  var inclining = example.through("READ 5")
   shuttle_c(edit inclining, 1_998)
   expect send(edit inclining, "MOVE a 5 -5") == "ERR full a test may have 2000 moves"
   expect guide.next_step(inclining).starts_with("ABANDON <remark> to start again")
@@ -309,7 +308,7 @@ test "a run that's out of moves can still go home, on the next run's quota" {
 }
 
 test "when the moves run out on the way home, the prompt names nothing that would be refused" {
-  var inclining = example_through(3)
+  var inclining = example.through("READ 3")
   send_all(edit inclining, ["ABANDON rain"])
   shuttle_c(edit inclining, 2_000)
   expect_refused(edit inclining, "full", ["MOVE a 5 -5"])

@@ -1,9 +1,8 @@
 // Whole dialogues, on generated ships and with generated slips.
-import ./barge {
-  after, calm, calm_result, inclined, prepared_lines, read, send, send_all, usual_moves,
-}
 import ./deck
 import ./guide
+import ./helpers/barge { calm, calm_result, inclined, prepared_lines, read, usual_moves }
+import ./helpers/dialogue { after, send, send_all }
 import ./logbook
 import ./units
 

@@ -1,4 +1,5 @@
-import ./barge { after, prepared_lines, send, send_all }
+import ./helpers/barge { prepared_lines }
+import ./helpers/dialogue { after, send, send_all }
 
 test "a weight moves only from where it stands" {
   var inclining = after(prepared_lines + ["BEGIN", "READ 1 500 300"])

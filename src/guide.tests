@@ -1,9 +1,7 @@
 import random
-import ./barge {
-  after, calm, calm_result, example_before_readings, example_lines, example_through,
-  example_with_a_and_c, example_with_b, inclined, one_tilt_each_way, prepared_lines, read, send,
-  send_all, table_lines, two_weights_result,
-}
+import ./helpers/barge { calm, calm_result, inclined, prepared_lines, read, table_lines }
+import ./helpers/dialogue { after, send, send_all }
+import ./helpers/example
 import ./hull { Particulars }
 import ./units
 
@@ -98,7 +96,7 @@ test "it says what to put right before a repeat, and what to do if that fails to
 }
 
 test "when a repeat is rejected as wind too, it names the wind, the moorings and STRIKE" {
-  var inclining = example_with_b("7.011")
+  var inclining = example.begun_with_b("7.011")
   send_all(edit inclining, [
     "READ 1 500 300", "MOVE a -5 5", "READ 3 600 380", "MOVE b -5 5", "READ 5 695 456",
     "MOVE a 5 -5",
@@ -288,11 +286,11 @@ test "with two or more like weights a side, a calm day takes only whole moves, o
 // ## One weight on a side
 
 test "a lone weight stops on the centerline on its way out" {
-  var inclining = example_with_a_and_c("7.38", "7.38")
+  var inclining = example.begun_with_a_and_c("7.38", "7.38")
   expect obey(edit inclining, []).join(", ")
     == "a 0.000, a 5.000, a -5.000, c 0.000, c -5.000, c 5.000"
   expect rejected_steps(inclining).is_empty()
-  expect send(edit inclining, "FINISH") == two_weights_result
+  expect send(edit inclining, "FINISH") == example.two_weights_result
 }
 
 test "with one weight a side, a gust at a tilt holds up the result until that tilt is read again" {
@@ -486,11 +484,11 @@ test "whatever the weights, and whatever moves came first, the prompts lead to t
 }
 
 test "after one tilt each way, it leads to each check and then home" {
-  var inclining = example_with_a_and_c("7.38", "7.38")
-  send_all(edit inclining, one_tilt_each_way("600 380", "400 220"))
+  var inclining = example.begun_with_a_and_c("7.38", "7.38")
+  send_all(edit inclining, example.one_tilt_each_way("600 380", "400 220"))
   expect next_step(inclining) == "MOVE a -5.000 0.000 to check reading 3"
   expect obey(edit inclining, []).join(", ") == "a 0.000, a -5.000, c 0.000, c 5.000"
-  expect send(edit inclining, "FINISH") == two_weights_result
+  expect send(edit inclining, "FINISH") == example.two_weights_result
 }
 
 test "a check may take several weights, if they all crossed between two readings" {
@@ -698,15 +696,15 @@ test "when the figures lead to no ship, the prompt doesn't ask for FINISH" {
 // ## What the readings can't show
 
 test "a prompt for a new reading asks for slack moorings, and one for a repeat keeps its own advice" {
-  var inclining = example_before_readings()
+  var inclining = example.through("BEGIN")
   how = "in mm, on battens that read higher to starboard, with the moorings slack"
   expect next_step(inclining) == "READ 1 <fore> <aft> {how}"
   send_all(edit inclining, ["READ 1 500 300", "MOVE a -5 5"])
   expect next_step(inclining) == "READ 3 <fore> <aft> {how}"
 
-  expect next_step(example_through(7))
+  expect next_step(example.through("READ 7"))
     == "READ 8 <fore> <aft> to repeat reading 7, once the wind has settled"
-  expect next_step(example_through(14))
+  expect next_step(example.through("READ 14"))
     == "READ 15 <fore> <aft> to repeat reading 14, once the moorings are slack"
 }
 
@@ -739,7 +737,7 @@ test "moorings that would shorten every swing alike never reach the result" (
 // ## What the entries can't show
 
 test "the first run's prompt for the drafts, and HELP, ask for the test weights to be aboard" {
-  expect next_step(after(example_lines()[..4]))
+  expect next_step(example.through("ROW 2.5"))
     == "AFLOAT <aft-draft> <forward-draft> <density> <list> once every ROW is in, with the test "
       + "weights aboard in their starting places"
   expect protocol.help().any(line => {
@@ -749,10 +747,10 @@ test "the first run's prompt for the drafts, and HELP, ask for the test weights 
 }
 
 test "each run's prompt for the survey leaves out the test weights" {
-  expect next_step(after(example_lines()[..5]))
+  expect next_step(example.through("AFLOAT"))
     == "REMOVE <item> <tonnes> <LCG> <TCG> <VCG>, ADD or TANK for each item but the test weights, "
       + "and then SURVEYED"
-  expect next_step(after(example_lines() + ["ABANDON b is too hard to reach"]))
+  expect next_step(after(example.lines() + ["ABANDON b is too hard to reach"]))
     == "SURVEYED once the survey has what's aboard now, but for the test weights"
 }
 

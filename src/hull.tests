@@ -1,4 +1,5 @@
-import ./barge { after, send, table_lines }
+import ./helpers/barge { table_lines }
+import ./helpers/dialogue { after, send }
 
 fn flotation_after(lines: [Text]) -> Flotation { after(lines).hull.flotation() }
 

@@ -1,7 +1,6 @@
-import ./barge {
-  after, calm, drafts, example_lines, example_through, example_with_a_and_c,
-  example_with_fore_alone, inclined, one_tilt_each_way, prepared_lines, send, send_all, steady_run,
-}
+import ./helpers/barge { calm, inclined, prepared_lines, steady_run }
+import ./helpers/dialogue { after, send, send_all }
+import ./helpers/example
 
 test "the moves begin only when everything is prepared" {
   for (left_out, reply) in [
@@ -33,7 +32,7 @@ test "once the moves have begun, the weights and the set of pendulums are fixed"
 // ## PREVIEW
 
 test "a preview shows up a pendulum's wrong length in time to correct it" {
-  var inclining = after(example_with_fore_alone("4"))
+  var inclining = after(example.lines_with_fore_alone("4"))
   wrong = send(edit inclining, "PREVIEW").lines().map(line => copy line)
   expect wrong[0].ends_with("VCG 5.011 m") and wrong[1].contains("GM 2.000 m")
 
@@ -45,13 +44,12 @@ test "a preview shows up a pendulum's wrong length in time to correct it" {
 }
 
 test "there's no preview before BEGIN or between runs, and a later run's has only its own readings" {
-  lines = example_lines()
-  begin = lines.find("BEGIN") else panic("it has a BEGIN")
-  var inclining = after(lines[..begin])
+  (entries, run) = example.split_at("BEGIN")
+  var inclining = after(entries)
   expect send(edit inclining, "PREVIEW") == "ERR early BEGIN the moves first"
 
-  send_all(edit inclining, lines[begin..])
-  for line in ["ABANDON a barge was alongside", "SURVEYED", drafts] {
+  send_all(edit inclining, run)
+  for line in ["ABANDON a barge was alongside", "SURVEYED", example.drafts] {
     send_all(edit inclining, [line])
     expect send(edit inclining, "PREVIEW") == "ERR early BEGIN the moves first"
   }
@@ -65,7 +63,7 @@ test "there's no preview before BEGIN or between runs, and a later run's has onl
 
 test "there's no preview at any point of the example before its last reading" {
   var inclining = Inclining("Barge")
-  for line in example_lines() {
+  for line in example.lines() {
     expect send(edit inclining, "PREVIEW").starts_with("ERR early")
     send_all(edit inclining, [line])
   }
@@ -81,21 +79,33 @@ fn expect_no_preview(take inclining: Inclining, lines: [Text], refusal: Str) {
 
 test "a preview gives away no figures that FINISH would refuse, and says why" {
   expect_no_preview(inclined(calm[..5]), [], "ERR early no counted reading has every pendulum")
-  expect_no_preview(example_through(19), ["MOVE a -5 5"], "ERR early the weights aren't all back")
-  expect_no_preview(example_through(19), ["STRIKE 5 a tug"], "ERR early reading 5 was rejected")
-  expect_no_preview(example_through(19), ["PENDULUM aft 4.4"], "ERR early the pendulums show")
+  expect_no_preview(
+    example.through("READ 19"),
+    ["MOVE a -5 5"],
+    "ERR early the weights aren't all back",
+  )
+  expect_no_preview(
+    example.through("READ 19"),
+    ["STRIKE 5 a tug"],
+    "ERR early reading 5 was rejected",
+  )
+  expect_no_preview(
+    example.through("READ 19"),
+    ["PENDULUM aft 4.4"],
+    "ERR early the pendulums show",
+  )
   expect_no_preview(
     inclined([0, 31, -17, -45, 22, 60, 9, -38, -11]),
     [],
     "ERR early the readings aren't on one line",
   )
   expect_no_preview(
-    example_with_a_and_c("7.38", "7.38"),
-    one_tilt_each_way("580 364", "420 236"),
+    example.begun_with_a_and_c("7.38", "7.38"),
+    example.one_tilt_each_way("580 364", "420 236"),
     "ERR early no counted reading checks",
   )
   expect_no_preview(
-    after(example_with_fore_alone("50")),
+    after(example.lines_with_fore_alone("50")),
     [],
     "ERR implausible the center of gravity is outside the hull",
   )

@@ -1,4 +1,5 @@
-import ./barge { after, prepared_lines, send, send_all }
+import ./helpers/barge { prepared_lines }
+import ./helpers/dialogue { after, send, send_all }
 
 test "a reading has the next step's number, and a mark for each pendulum" {
   var inclining = after(prepared_lines + ["BEGIN"])

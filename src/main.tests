@@ -1,8 +1,10 @@
 // These tests run the real main on a simulated network, disk and clock.
 import tasks
 import server/scenarios { checkpoint, power_loss, send_sigterm, set_disk_fault, start, write_bytes }
-import ./barge { calm_result, example_lines, prepared_lines, usual_figures }
 import ./guide
+import ./helpers/barge { calm_result, prepared_lines }
+import ./helpers/dialogue
+import ./helpers/example
 import ./inclining { Inclining }
 import ./protocol { Answer }
 import ./report
@@ -218,9 +220,9 @@ test "whatever fails, a reading, a strike, an ABANDON or a result is saved whole
   ]
   to_the_end: List<Text> = ["READ 7 400 220"] + checks_and_home(8)
   played = so_far + copy to_the_end[..rest]
-  without = barge.after(prepared_lines + ["BEGIN", "READ 1 500 300"] + played)
+  without = dialogue.after(prepared_lines + ["BEGIN", "READ 1 500 300"] + played)
   var with_it = copy without
-  barge.send_all(edit with_it, [line])
+  dialogue.send_all(edit with_it, [line])
 
   with_server(() => {
     key = begin_test("ann")
@@ -354,13 +356,13 @@ fn play(connection: Str, lines: [Text]) -> Text {
 
 test "a preview shows the figures as often as I ask, until FINISH issues them" {
   with_server(() => {
-    _ = play("ann", example_lines())
+    _ = play("ann", example.lines())
     before = exchange("ann", "REPORT")
     expect before.ends_with("  not issued\n{finish_prompt}")
 
     for _ in 0..2 {
       expect exchange("ann", "PREVIEW") == """
-        OK preview, not issued: {usual_figures}
+        OK preview, not issued: {example.figures}
           KM 7.000 m, GM 2.502 m, free surface correction 0.100 m
           ship         tonnes   LCG m  TCG m  VCG m
           as tested  1476.000  29.750  0.009  4.398
@@ -371,14 +373,14 @@ test "a preview shows the figures as often as I ask, until FINISH issues them" {
 
     expect exchange("ann", "REPORT") == before
     expect send("ann", "PREVIEW now") == "ERR usage write PREVIEW"
-    expect send("ann", "FINISH") == "OK {usual_figures}"
+    expect send("ann", "FINISH") == "OK {example.figures}"
     expect send("ann", "PREVIEW") == "ERR late the result has been issued, and the REPORT has it"
   })
 }
 
 test "a preview has the corrections that somebody else has made" {
   with_server(() => {
-    key = play("ann", example_lines().map(line => line.replace("staging 6.48", "staging 64.8")))
+    key = play("ann", example.lines().map(line => line.replace("staging 6.48", "staging 64.8")))
     expect send("ann", "PREVIEW")
       == "{previewed}the empty ship weighs 1343.680 t; LCG 29.839 m, TCG 0.010 m, VCG 4.286 m"
 
@@ -387,18 +389,18 @@ test "a preview has the corrections that somebody else has made" {
       expect send("bo", line).starts_with("OK")
     }
 
-    expect send("ann", "PREVIEW") == previewed + usual_figures
+    expect send("ann", "PREVIEW") == previewed + example.figures
   })
 }
 
 test "a preview that races a correction is wholly before it or wholly after it" {
-  either = [example_lines(), example_lines() + [fresh_water]].map(lines => {
-    var inclining = barge.after(lines)
-    barge.send(edit inclining, "PREVIEW") + "\n"
+  either = [example.lines(), example.lines() + [fresh_water]].map(lines => {
+    var inclining = dialogue.after(lines)
+    dialogue.send(edit inclining, "PREVIEW") + "\n"
   })
 
   with_server(() => {
-    join_test("bo", play("ann", example_lines()))
+    join_test("bo", play("ann", example.lines()))
     (shown, corrected) = simulate(
       only: [],
       () => tasks.all(() => exchange("ann", "PREVIEW"), () => send("bo", fresh_water)),
@@ -410,9 +412,9 @@ test "a preview that races a correction is wholly before it or wholly after it" 
 
 test "a preview saves nothing, so it works when the disk is full" {
   with_server(() => {
-    _ = play("ann", example_lines())
+    _ = play("ann", example.lines())
     set_disk_fault(:full)
-    expect send("ann", "PREVIEW") == previewed + usual_figures
+    expect send("ann", "PREVIEW") == previewed + example.figures
     expect send("ann", "FINISH").starts_with("ERR down")
   })
 }
@@ -429,8 +431,8 @@ const fresh_water_figures =
 
 // Plays the example as far as a PREVIEW, and returns its key.
 fn preview_example(connection: Str) -> Text {
-  key = play(connection, example_lines())
-  expect send(connection, "PREVIEW") == previewed + usual_figures
+  key = play(connection, example.lines())
+  expect send(connection, "PREVIEW") == previewed + example.figures
   key
 }
 
@@ -442,7 +444,7 @@ test "FINISH is refused while somebody else's change leaves figures that I haven
     expect exchange("ann", "REPORT").ends_with("  not issued\n{preview_prompt}")
 
     expect send("bo", "TANK fuel 40 10 0 1 147.6").starts_with("OK")
-    expect send("ann", "FINISH") == "OK {usual_figures}"
+    expect send("ann", "FINISH") == "OK {example.figures}"
   })
 }
 
@@ -471,7 +473,7 @@ test "after an OPEN or a NEW, or on a new connection, no earlier preview counts"
     expect send("ann", fresh_water).starts_with("OK")
     (who, lines) = each(
       ("ann", List<Text>.filled(1, "OPEN {key}")),
-      ("ann", ["NEW Tern"] + example_lines() + [fresh_water]),
+      ("ann", ["NEW Tern"] + example.lines() + [fresh_water]),
       ("bo", ["OPEN {key}"]),
     )
     connect("bo")
@@ -504,7 +506,7 @@ test "whoever changes what, my FINISH issues the figures that I last saw, or not
 ) {
   set_time_limit(120s)
   with_server(() => {
-    key = play("ann", example_lines())
+    key = play("ann", example.lines())
     for joiner in ["bo", "onlooker"] { join_test(joiner, key) }
     var seen = Map.of_pairs([("ann", answer("ann", "PREVIEW"))])
 
@@ -542,7 +544,7 @@ test "a FINISH that races a correction issues what I saw, or nothing" {
       only: [],
       () => tasks.all(() => send("bo", "DROP ITEM fuel"), () => send("ann", "FINISH")),
     )
-    was_finished_first = issued == "OK {usual_figures}" and dropped.starts_with("ERR late")
+    was_finished_first = issued == "OK {example.figures}" and dropped.starts_with("ERR late")
     was_dropped_first = issued == stale and dropped.starts_with("OK")
     expect was_finished_first or was_dropped_first
   })
@@ -554,7 +556,7 @@ const unknown = "ERR unknown there's no such command; HELP lists them"
 
 test "a NEW or an OPEN that's run together or pasted with an odd character ends the connection" {
   with_server(() => {
-    key = play("ann", example_lines())
+    key = play("ann", example.lines())
     for slip in ["NWE Barge", "# new ship"] {
       expect exchange("ann", slip) == "{unknown}\n{finish_prompt}"
     }
@@ -567,7 +569,7 @@ test "a NEW or an OPEN that's run together or pasted with an odd character ends 
 
     join_test("bo", key)
     expect exchange("bo", "REPORT").contains("60.000 m by 12.000 m")
-    expect send("bo", "FINISH") == "OK {usual_figures}"
+    expect send("bo", "FINISH") == "OK {example.figures}"
   })
 }
 
@@ -687,7 +689,7 @@ fn Model.reply_to(edit self, who: Int, line: Str) -> Text {
   match line {
     "DECK" => protocol.ok(Answer { summary: "test weights", details: report.weights(own.deck) })
     "REPORT" => report_of(own)
-    else => barge.send(edit own, line) + "\n"
+    else => dialogue.send(edit own, line) + "\n"
   }
 }
 
@@ -695,7 +697,7 @@ test "whatever the others do, each person gets the replies that their own test g
   events: Events,
 ) {
   with_server(() => {
-    begun = barge.after(prepared_lines + ["BEGIN", "READ 1 500 300"])
+    begun = dialogue.after(prepared_lines + ["BEGIN", "READ 1 500 300"])
     tests = ["ann", "bo"].map(owner => Kept { key: begin_test(owner), inclining: begun })
     var model = Model { tests, opened: [0, 1, none] }
     connect("cy")

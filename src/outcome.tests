@@ -1,7 +1,7 @@
-import ./barge {
-  after, calm, calm_result, example_lines, example_with_fore_alone, inclined, send, send_all,
-}
 import ./guide
+import ./helpers/barge { calm, calm_result, inclined }
+import ./helpers/dialogue { after, send, send_all }
+import ./helpers/example
 
 test "the barge's result is the one worked out by hand" {
   var inclining = inclined(calm)
@@ -70,7 +70,7 @@ test "nothing changes once the result is issued" {
 // ## A center outside the hull
 
 test "a lone pendulum that's typed as 50 m for 5 m gets no result until it's corrected" {
-  var inclining = after(example_with_fore_alone("50"))
+  var inclining = after(example.lines_with_fore_alone("50"))
   reason = "the center of gravity is outside the hull: the empty ship's VCG is -19.203 m, "
     + "and the tested ship's VCG is -18.100 m"
   expect guide.next_step(inclining) == "REPORT to find the figure to correct, since {reason}"
@@ -89,11 +89,11 @@ test "a center right on the edge of the hull is inside, and a millimetre further
     ("-30.261 0 5", "LCG 0.000 m", "-30.263 0 5", "LCG is -0.001 m"),
     ("30 0 -4.482", "VCG 0.000 m", "30 0 -4.484", "VCG is -0.001 m"),
   )
-  var inside = after(example_lines() + ["ADD w 1402 {on_edge}"])
+  var inside = after(example.lines() + ["ADD w 1402 {on_edge}"])
   reply = send(edit inside, "FINISH")
   expect reply.starts_with("OK the empty ship weighs 2804.000 t") and reply.contains(printed)
 
-  var outside = after(example_lines() + ["ADD w 1402 {beyond}"])
+  var outside = after(example.lines() + ["ADD w 1402 {beyond}"])
   expect send(edit outside, "FINISH")
     == "ERR implausible the center of gravity is outside the hull: the empty ship's {named}"
   send_all(edit outside, ["DROP ITEM w"])

@@ -1,8 +1,7 @@
-import ./barge {
-  after, calm, calm_result, example_with_a_and_c, inclined, one_tilt_each_way, prepared_lines, read,
-  send, send_all, two_weights_result,
-}
 import ./guide
+import ./helpers/barge { calm, calm_result, inclined, prepared_lines, read }
+import ./helpers/dialogue { after, send, send_all }
+import ./helpers/example
 import ./logbook { Pendulum, Reason }
 import ./units { Metres, Position }
 
@@ -100,14 +99,14 @@ fn unchecked(sides: Str) -> Text {
 }
 
 test "moorings that take a fifth off the only tilt to each side give no result" {
-  var inclining = example_with_a_and_c("7.38", "7.38")
-  send_all(edit inclining, one_tilt_each_way("580 364", "420 236"))
+  var inclining = example.begun_with_a_and_c("7.38", "7.38")
+  send_all(edit inclining, example.one_tilt_each_way("580 364", "420 236"))
   expect send(edit inclining, "FINISH") == unchecked("starboard or to port")
   expect guide.next_step(inclining).starts_with("MOVE a -5.000 0.000")
 }
 
 test "half tilts show those moorings up" {
-  var inclining = example_with_a_and_c("7.38", "7.38")
+  var inclining = example.begun_with_a_and_c("7.38", "7.38")
   send_all(edit inclining, [
     "READ 1 500 300", "MOVE a -5 0", "READ 3 550 340", "MOVE a 0 5", "READ 5 580 364",
     "MOVE a 5 -5", "READ 7 500 300", "MOVE c 5 0", "READ 9 450 260", "MOVE c 0 -5",
@@ -122,7 +121,7 @@ test "half tilts show those moorings up" {
     "READ 12 400 220", "MOVE c -5 5", "MOVE a -5 5", "READ 15 600 380", "MOVE a 5 -5",
     "READ 17 500 300",
   ])
-  expect send(edit inclining, "FINISH") == two_weights_result
+  expect send(edit inclining, "FINISH") == example.two_weights_result
 }
 
 test "a check has from a third to three quarters of the largest moment, to the millimetre" {
@@ -132,8 +131,8 @@ test "a check has from a third to three quarters of the largest moment, to the m
     ("-1.666", "533.3 326.7", true),
     ("-1.667", "533.3 326.7", false),
   )
-  var inclining = example_with_a_and_c("7.38", "7.38")
-  send_all(edit inclining, one_tilt_each_way("600 380", "400 220"))
+  var inclining = example.begun_with_a_and_c("7.38", "7.38")
+  send_all(edit inclining, example.one_tilt_each_way("600 380", "400 220"))
   send_all(edit inclining, [
     "MOVE a -5 {place}",
     "READ 11 {marks}",
@@ -144,12 +143,12 @@ test "a check has from a third to three quarters of the largest moment, to the m
     "READ 16 500 300",
   ])
   expect send(edit inclining, "FINISH")
-    == if is_check { two_weights_result } else { unchecked("starboard") }
+    == if is_check { example.two_weights_result } else { unchecked("starboard") }
 }
 
 test "a gust at a tilt that dwarfs the other gives no result, and its check gets it rejected" {
-  var inclining = example_with_a_and_c("22", "1.85")
-  send_all(edit inclining, one_tilt_each_way("828.1 562.5", "474.9 279.9"))
+  var inclining = example.begun_with_a_and_c("22", "1.85")
+  send_all(edit inclining, example.one_tilt_each_way("828.1 562.5", "474.9 279.9"))
   expect send(edit inclining, "FINISH") == unchecked("starboard or to port")
 
   send_all(edit inclining, ["MOVE a -5 0"])

@@ -1,4 +1,6 @@
-import ./barge { after, calm, example_through, inclined, prepared_lines, send_all }
+import ./helpers/barge { calm, inclined, prepared_lines }
+import ./helpers/dialogue { after, send_all }
+import ./helpers/example
 
 test "a finished test's report" {
   var inclining = after(
@@ -94,7 +96,7 @@ test "a new test has a report too" {
 }
 
 test "abandoned runs come first, in order, each followed by its moves home" {
-  var inclining = example_through(7)
+  var inclining = example.through("READ 7")
   send_all(edit inclining, [
     "ABANDON the wind got up",
     "MOVE b 5 -5",

@@ -1,5 +1,5 @@
 // These tests break each rule in `State.rules` on purpose, which the commands never do.
-import ./barge { calm, inclined }
+import ./helpers/barge { calm, inclined }
 
 fn is_allowed(earlier: Inclining, make_edit: fn(edit State, Access)) -> Bool {
   var before = State {}

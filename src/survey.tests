@@ -1,7 +1,6 @@
-import ./barge {
-  after, drafts, example_lines, example_result, example_through, prepared_lines, send, send_all,
-  steady_run, usual_figures,
-}
+import ./helpers/barge { prepared_lines, steady_run }
+import ./helpers/dialogue { after, send, send_all }
+import ./helpers/example
 
 const tested = Load { mass: 1_000, lcg: 30, tcg: 0, vcg: 4 }
 
@@ -45,15 +44,8 @@ const listed_as_a =
 
 const listed_as_block = "ERR exists those are the figures of block in the survey; DROP ITEM it first, or it's taken off twice"
 
-// Returns the example's lines up to this one, and those from it on.
-fn example_cut_at(line: Str) -> (List<Text>, List<Text>) {
-  lines = example_lines()
-  at = lines.find(line) else panic("no such line")
-  (copy lines[..at], copy lines[at..])
-}
-
 test "a REMOVE with a test weight's starting figures is refused, whatever its name" {
-  (so_far, rest) = example_cut_at("MOVE b -5 5")
+  (so_far, rest) = example.split_at("MOVE b -5 5")
   var inclining = after(so_far)
   for line in ["REMOVE a 7.38 28 -5 4.5", "REMOVE block 7.380 28 -5 4.50"] {
     expect send(edit inclining, line) == listed_as_a
@@ -61,30 +53,30 @@ test "a REMOVE with a test weight's starting figures is refused, whatever its na
 
   send_all(edit inclining, ["REMOVE a 7.38 28 -5 4.6", "ADD spare 7.38 28 -5 4.5"])
   send_all(edit inclining, ["DROP ITEM a", "DROP ITEM spare"] + rest)
-  expect send(edit inclining, "FINISH") == "OK {usual_figures}"
+  expect send(edit inclining, "FINISH") == "OK {example.figures}"
 }
 
 test "a WEIGHT with a REMOVE's figures is refused until that's dropped" {
-  (so_far, rest) = example_cut_at("SURVEYED")
+  (so_far, rest) = example.split_at("SURVEYED")
   var inclining = after(so_far + ["REMOVE block 7.38 28 -5 4.5", "SURVEYED"])
   expect send(edit inclining, "WEIGHT a 7.38 28 -5 4.5") == listed_as_block
   send_all(edit inclining, ["DROP ITEM block"] + copy rest[1..])
-  expect send(edit inclining, "FINISH") == "OK {usual_figures}"
+  expect send(edit inclining, "FINISH") == "OK {example.figures}"
 }
 
 test "a weight that's dropped between runs, and stays aboard, can be surveyed" {
-  var inclining = example_through(19)
+  var inclining = example.through("READ 19")
   send_all(edit inclining, ["ABANDON b is too hard to reach"])
   expect send(edit inclining, "REMOVE b 7.38 32 -5 4.5").starts_with("ERR exists")
   send_all(edit inclining, [
     "DROP WEIGHT b",
     "REMOVE b 7.38 32 -5 4.5",
     "SURVEYED",
-    drafts,
+    example.drafts,
     "BEGIN",
   ])
   steady_run(edit inclining)
-  expect send(edit inclining, "FINISH") == example_result
+  expect send(edit inclining, "FINISH") == example.true_result
 }
 
 test "only a REMOVE and a weight that are the same in all four figures are refused" {
@@ -112,7 +104,7 @@ test "any other reason to refuse a REMOVE or a WEIGHT comes first" {
     expect send(edit inclining, line).starts_with("ERR full")
   }
 
-  var finished = after(example_lines() + ["FINISH"])
+  var finished = after(example.lines() + ["FINISH"])
   for line in ["WEIGHT e 6.48 40 0 9", "REMOVE block 7.38 28 -5 4.5"] {
     expect send(edit finished, line).starts_with("ERR late")
   }

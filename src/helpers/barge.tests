@@ -1,0 +1,73 @@
+// The barge that most tests incline. She's a box, 60 m by 12 m, that floats level and has one item
+// to survey, so her figures can be worked out by hand. example.tests has the other ship.
+import ../guide
+import ../inclining { Inclining }
+import ./dialogue { after, send, send_all }
+
+pub const table_lines: List<Text> = [
+  "HULL 60 12 1.025",
+  "ROW 1.5 1107 8.75 30 30 36.9",
+  "ROW 2 1476 7 30 30 36.9",
+  "ROW 2.5 1845 6.05 30 30 36.9",
+]
+
+// She displaces 1476 t, and moving a weight across shifts 73.8 t.m. If her GM is 2.5 m, that tilts
+// her by 1 in 50, and swings the pendulums by 100 mm and 80 mm.
+pub const prepared_lines: List<Text> = table_lines + [
+  "AFLOAT 2 2 1.025 0",
+  "REMOVE staging 6.48 40 0 9",
+  "SURVEYED",
+  "WEIGHT a 7.38 28 -5 4.5",
+  "WEIGHT b 7.38 32 -5 4.5",
+  "WEIGHT c 7.38 26 5 4.5",
+  "WEIGHT d 7.38 34 5 4.5",
+  "PENDULUM fore 5",
+  "PENDULUM aft 4",
+]
+
+// The usual eight moves, which take two weights to starboard and back, and two to port and back.
+pub const usual_moves: List<Text> = [
+  "MOVE a -5 5", "MOVE b -5 5", "MOVE a 5 -5", "MOVE b 5 -5",
+  "MOVE c 5 -5", "MOVE d 5 -5", "MOVE c -5 5", "MOVE d -5 5",
+]
+
+// Reads the pendulums of a barge whose GM is 2.5 m. Something else has pushed the fore one `push`
+// millimetres to starboard, and the aft one in proportion. Each is then misread by its slip.
+pub fn read(edit inclining: Inclining, push: Int = 0, slips: [F64; 2] = [0.0, 0.0]) -> Text {
+  swing = F64(inclining.deck.moment()) / 738_000.0 + F64(push)
+  (fore, aft) = (500.0 + swing + slips[0], 300.0 + 0.8 * swing + slips[1])
+  send(edit inclining, "READ {inclining.next_step()} {fore.to_fixed(1)} {aft.to_fixed(1)}")
+}
+
+pub const calm: List<Int> = [0, 0, 0, 0, 0, 0, 0, 0, 0]
+
+// Less the weights and the staging, her moments are 43135.2 and 6450.84 t.m.
+pub const calm_result =
+  "OK the empty ship weighs 1440.000 t; LCG 29.955 m, TCG 0.000 m, VCG 4.480 m"
+
+// Makes as many of the usual moves as there are readings after the first, with a push for each.
+pub fn inclined(pushes: [Int]) -> Inclining {
+  var inclining = after(prepared_lines + ["BEGIN"])
+  for i, push in pushes {
+    if i > 0 { send_all(edit inclining, [usual_moves[i - 1]]) }
+    expect read(edit inclining, push).starts_with("OK")
+  }
+
+  inclining
+}
+
+// Makes the moves and takes the readings that the prompts name, in a wind that never changes.
+pub fn steady_run(edit inclining: Inclining) {
+  loop {
+    prompt = guide.next_step(inclining)
+    swing = 10.0 + F64(inclining.deck.moment()) / 738_000.0
+    marks = [500.0 + swing, 300.0 + 0.8 * swing].map(mark => mark.to_fixed(1))
+    line = match prompt.words().list() {
+      ["MOVE", weight, from, to, ..] if from.to_float() is not none => "MOVE {weight} {from} {to}"
+      ["READ", step, ..] => "READ {step} {marks[..inclining.logbook.pendulums.size].join(" ")}"
+      else => return
+    }
+
+    send_all(edit inclining, [line])
+  }
+}
