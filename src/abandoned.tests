@@ -1,11 +1,10 @@
-import ./guide
 import ./helpers/barge { calm, inclined, prepared_lines, steady_run }
-import ./helpers/dialogue { after, send, send_all }
+import ./helpers/dialogue { after, next_prompt, send, send_all }
 import ./helpers/example
 import ./inclining { Inclining }
 import ./report
 
-const begin_again: List<Text> = ["SURVEYED", example.drafts, "BEGIN"]
+const next_run_lines: List<Text> = ["SURVEYED", example.drafts, "BEGIN"]
 
 fn expect_refused(edit inclining: Inclining, code: Str, lines: [Text]) {
   for line in lines { expect send(edit inclining, line).words().get(1) == code }
@@ -16,7 +15,7 @@ test "after a wind, the weights go home and the next run gives the result" {
   expect send(edit inclining, "ABANDON the wind got up") == "OK run 1 is abandoned"
   expect report.weights(inclining.deck)[1..].map(line => copy line.cut_last(' ').1)
     == [some("5.000"), some("5.000"), some("5.000"), some("5.000")]
-  expect guide.next_step(inclining) == "MOVE a 5.000 -5.000"
+  expect next_prompt(inclining) == "MOVE a 5.000 -5.000"
   expect_refused(edit inclining, "elsewhere", ["MOVE a -5 5"])
   expect_refused(edit inclining, "early", [
     "READ 6 700 460",
@@ -39,7 +38,7 @@ test "after a wind, the weights go home and the next run gives the result" {
   send_all(edit inclining, [example.drafts])
   expect send(edit inclining, "BEGIN") == "ERR early end the survey with SURVEYED first"
   send_all(edit inclining, ["SURVEYED", "BEGIN"])
-  expect guide.next_step(inclining).starts_with("READ 8 ")
+  expect next_prompt(inclining).starts_with("READ 8 ")
   expect_refused(edit inclining, "stale", ["READ 1 510 308"])
   expect_refused(edit inclining, "early", ["MOVE a -5 5"])
   steady_run(edit inclining)
@@ -54,7 +53,7 @@ test "only a run that's under way can be abandoned, and only with a remark" {
   send_all(edit inclining, ["BEGIN"])
   expect send(edit inclining, "ABANDON") == "ERR usage write ABANDON <remark>"
   expect_refused(edit inclining, "usage", ["ABANDON {"x".repeat(121)}"])
-  send_all(edit inclining, ["ABANDON {"x".repeat(120)}"] + begin_again + ["READ 1 500 300"])
+  send_all(edit inclining, ["ABANDON {"x".repeat(120)}"] + next_run_lines + ["READ 1 500 300"])
 }
 
 test "on the way home, any move is accepted, and so is an entry that doesn't need the weights" {
@@ -63,17 +62,17 @@ test "on the way home, any move is accepted, and so is an entry that doesn't nee
     "ABANDON rain", "MOVE c 5 0", "MOVE a 5 -5", "TOLERANCE 3", "PENDULUM mid 3",
     "DROP PENDULUM aft",
   ])
-  expect guide.next_step(inclining) == "MOVE c 0.000 5.000"
+  expect next_prompt(inclining) == "MOVE c 0.000 5.000"
 
   // AFLOAT would be refused, so the prompt doesn't offer it yet.
   send_all(edit inclining, ["DROP ROW 1.5", "DROP ROW 2", "ROW 3 2214 5.5 30 30 36.9"])
-  expect guide.next_step(inclining) == "MOVE c 0.000 5.000"
+  expect next_prompt(inclining) == "MOVE c 0.000 5.000"
 }
 
 test "a run that could have finished lends the next one nothing" {
   var inclining = example.through("READ 19")
-  expect guide.next_step(inclining).starts_with("FINISH")
-  send_all(edit inclining, ["ABANDON a barge was alongside"] + begin_again + ["READ 20 510 308"])
+  expect next_prompt(inclining).starts_with("FINISH")
+  send_all(edit inclining, ["ABANDON a barge was alongside"] + next_run_lines + ["READ 20 510 308"])
   expect_refused(edit inclining, "early", ["FINISH"])
   expect send(edit inclining, "STRIKE 3 doubtful")
     == "ERR late reading 3 belongs to an abandoned run"
@@ -100,7 +99,7 @@ test "an abandoned run doesn't restrict the hull, but a weight that's still away
 
   send_all(edit inclining, ["MOVE a 6 -5"])
   expect_refused(edit inclining, "implausible", [narrower])
-  send_all(edit inclining, ["ABANDON wrong breadth", narrower] + begin_again + [narrower])
+  send_all(edit inclining, ["ABANDON wrong breadth", narrower] + next_run_lines + [narrower])
 }
 
 test "a test may have ten runs, and the tenth can still give the result" {
@@ -118,7 +117,7 @@ test "the prompts ask for the survey, any weight or pendulum that's lacking, and
   send_all(edit inclining, ["ABANDON rain", "DROP PENDULUM fore", "DROP PENDULUM aft"])
   for weight in ["a", "b", "c", "d"] { send_all(edit inclining, ["DROP WEIGHT {weight}"]) }
   for line in ["SURVEYED", "WEIGHT a 9 30 5 4", "PENDULUM mid 3", example.drafts, "BEGIN"] {
-    expect guide.next_step(inclining).cut(' ').0 == line.cut(' ').0
+    expect next_prompt(inclining).cut(' ').0 == line.cut(' ').0
     send_all(edit inclining, [line])
   }
 }
@@ -162,7 +161,7 @@ test "the next run may have other weights, pendulums and tolerance, and needs no
     "TOLERANCE 3",
   ])
   expect_refused(edit inclining, "early", ["BEGIN"])
-  expect guide.next_step(inclining).starts_with("AFLOAT ")
+  expect next_prompt(inclining).starts_with("AFLOAT ")
 
   send_all(edit inclining, ["AFLOAT 2.03 1.93 1.025 0.2", "BEGIN"])
   steady_run(edit inclining)
@@ -177,7 +176,7 @@ const offer = "; or ABANDON <remark> to start again"
 
 // Returns that test just after the BEGIN of its tenth run.
 fn in_tenth_run(take inclining: Inclining) -> Inclining {
-  for _ in 0..9 { send_all(edit inclining, ["ABANDON rain"] + begin_again) }
+  for _ in 0..9 { send_all(edit inclining, ["ABANDON rain"] + next_run_lines) }
   inclining
 }
 
@@ -187,7 +186,7 @@ fn read_in_a_breeze(edit inclining: Inclining) {
     "READ # 500 300", "MOVE a -5 5", "READ # 600 380", "MOVE b -5 5", "READ # 700 460",
     "MOVE a 5 -5",
   ] + List.filled(5, "READ # 610 388") {
-    expect not guide.next_step(inclining).contains("ABANDON")
+    expect not next_prompt(inclining).contains("ABANDON")
     send_all(edit inclining, [line.replace("#", "{inclining.next_step()}")])
   }
 }
@@ -195,16 +194,16 @@ fn read_in_a_breeze(edit inclining: Inclining) {
 test "in a breeze that stays, the fifth rejection brings the offer, and each run counts its own" {
   var inclining = example.through("BEGIN")
   read_in_a_breeze(edit inclining)
-  prompt = guide.next_step(inclining)
+  prompt = next_prompt(inclining)
   expect prompt.starts_with("READ 12 <fore> <aft> to repeat reading 11") and prompt.ends_with(offer)
 
   send_all(edit inclining, ["ABANDON the breeze stays"])
   steady_run(edit inclining)
-  expect guide.next_step(inclining).starts_with("SURVEYED ")
-  send_all(edit inclining, begin_again)
+  expect next_prompt(inclining).starts_with("SURVEYED ")
+  send_all(edit inclining, next_run_lines)
   var windy_again = copy inclining
   read_in_a_breeze(edit windy_again)
-  expect guide.next_step(windy_again).ends_with(offer)
+  expect next_prompt(windy_again).ends_with(offer)
 
   steady_run(edit inclining)
   expect send(edit inclining, "FINISH") == example.true_result
@@ -218,9 +217,9 @@ test "the offer comes with a move for a repeat too, and ends once the repeat is 
   var inclining = example.through("BEGIN")
   read_in_a_breeze(edit inclining)
   send_all(edit inclining, ["MOVE b 5 -5"])
-  expect guide.next_step(inclining) == "MOVE b -5.000 5.000 to repeat reading 7{offer}"
+  expect next_prompt(inclining) == "MOVE b -5.000 5.000 to repeat reading 7{offer}"
   send_all(edit inclining, ["MOVE b -5 5", "READ 14 600 380"])
-  expect guide.next_step(inclining) == "MOVE b 5.000 -5.000"
+  expect next_prompt(inclining) == "MOVE b 5.000 -5.000"
 }
 
 fn with_light_weights() -> Inclining {
@@ -236,7 +235,7 @@ test "weights that are too light bring the offer, and heavier ones need new draf
   var inclining = with_light_weights()
   steady_run(edit inclining)
   expect inclining.next_step() == 18
-  expect guide.next_step(inclining)
+  expect next_prompt(inclining)
     == "MOVE <weight> <from-TCG> <to-TCG> to starboard, since no counted reading has every "
       + "pendulum 20.0 mm or more to starboard of upright{offer}"
 
@@ -249,17 +248,17 @@ test "weights that are too light bring the offer, and heavier ones need new draf
   ])
   expect_refused(edit inclining, "early", ["BEGIN"])
   send_all(edit inclining, ["AFLOAT 2.09 1.99 1.025 0.2", "BEGIN"])
-  expect guide.next_step(inclining).starts_with("READ 18 ")
+  expect next_prompt(inclining).starts_with("READ 18 ")
 }
 
 test "in the tenth run, no prompt offers ABANDON" {
   var windy = in_tenth_run(example.through("BEGIN"))
   read_in_a_breeze(edit windy)
-  expect guide.next_step(windy).ends_with("STRIKE those")
+  expect next_prompt(windy).ends_with("STRIKE those")
 
   var light = in_tenth_run(with_light_weights())
   steady_run(edit light)
-  expect guide.next_step(light).ends_with("to starboard of upright")
+  expect next_prompt(light).ends_with("to starboard of upright")
 }
 
 // ## The quotas
@@ -273,16 +272,16 @@ fn use_up_readings(edit inclining: Inclining) {
 test "each run has its own readings, and only the last ends in NEW" {
   var inclining = example.through("BEGIN")
   use_up_readings(edit inclining)
-  prompt = guide.next_step(inclining)
+  prompt = next_prompt(inclining)
   expect prompt.starts_with("ABANDON <remark> to start again") and not prompt.contains("NEW")
-  send_all(edit inclining, ["ABANDON out of readings"] + begin_again + ["READ 201 510 308"])
-  for _ in 0..8 { send_all(edit inclining, ["ABANDON rain"] + begin_again) }
+  send_all(edit inclining, ["ABANDON out of readings"] + next_run_lines + ["READ 201 510 308"])
+  for _ in 0..8 { send_all(edit inclining, ["ABANDON rain"] + next_run_lines) }
   expect_refused(edit inclining, "full", ["ABANDON rain"])
 
   var spent = copy inclining
   use_up_readings(edit spent)
   expect send(edit spent, "READ 402 500 300") == "ERR full a run may have 200 readings"
-  expect guide.next_step(spent).starts_with("NEW <ship> to start again, since a run may have 200 ")
+  expect next_prompt(spent).starts_with("NEW <ship> to start again, since a run may have 200 ")
 
   steady_run(edit inclining)
   expect send(edit inclining, "FINISH") == example.true_result
@@ -299,9 +298,9 @@ test "a run that's out of moves can still go home, on the next run's quota" {
   var inclining = example.through("READ 5")
   shuttle_c(edit inclining, 1_998)
   expect send(edit inclining, "MOVE a 5 -5") == "ERR full a test may have 2000 moves"
-  expect guide.next_step(inclining).starts_with("ABANDON <remark> to start again")
+  expect next_prompt(inclining).starts_with("ABANDON <remark> to start again")
 
-  send_all(edit inclining, ["ABANDON out of moves", "MOVE a 5 -5", "MOVE b 5 -5"] + begin_again)
+  send_all(edit inclining, ["ABANDON out of moves", "MOVE a 5 -5", "MOVE b 5 -5"] + next_run_lines)
   send_all(edit inclining, ["READ 2006 510 308"])
   shuttle_c(edit inclining, 1_998)
   expect send(edit inclining, "MOVE a -5 5") == "ERR full a run may have 2000 moves"
@@ -313,5 +312,5 @@ test "when the moves run out on the way home, the prompt names nothing that woul
   shuttle_c(edit inclining, 2_000)
   expect_refused(edit inclining, "full", ["MOVE a 5 -5"])
   expect_refused(edit inclining, "early", ["ABANDON out of moves"])
-  expect guide.next_step(inclining).starts_with("NEW <ship> to start again")
+  expect next_prompt(inclining).starts_with("NEW <ship> to start again")
 }

@@ -1,8 +1,9 @@
 // Whole dialogues, on generated ships and with generated slips.
 import ./deck
-import ./guide
 import ./helpers/barge { calm, calm_result, inclined, prepared_lines, read, usual_moves }
-import ./helpers/dialogue { after, send, send_all }
+import ./helpers/dialogue {
+  after, follow_prompts, next_prompt, rejected_steps, rejection_lines, send, send_all,
+}
 import ./logbook
 import ./units
 
@@ -70,7 +71,7 @@ type Act =
   | strike(u8)
   | strike_a_reading(u8)
   | remove(StrayTonnes)
-  | obey
+  | follow_calmly
   | finish
 
 fn act(edit inclining: Inclining, what: Act) {
@@ -89,27 +90,19 @@ fn act(edit inclining: Inclining, what: Act) {
       send(edit inclining, "STRIKE {step} doubt about {step}")
     }
     :remove(tonnes) => send(edit inclining, "REMOVE stray{tonnes} {tonnes} 30 0 1")
-    :obey => return obey(edit inclining, 12)
+    :follow_calmly => return follow_calmly(edit inclining, 12)
     :finish => send(edit inclining, "FINISH")
   }
 }
 
-// Follows this many of the guide's prompts, each of which has to be accepted.
-fn obey(edit inclining: Inclining, prompts: Int) {
-  for _ in 0..prompts {
-    prompt = guide.next_step(inclining)
-    match prompt.words().list() {
-      ["MOVE", weight, from, to, ..] if from.to_float() is not none =>
-        send_all(edit inclining, ["MOVE {weight} {from} {to}"])
-      ["READ", ..] => expect read(edit inclining).starts_with("OK")
-      ["FINISH,", ..] => send_all(edit inclining, ["FINISH"])
-      else => return
-    }
+// Follows up to this many prompts on a calm day, and goes on to FINISH if that's one of them.
+fn follow_calmly(edit inclining: Inclining, prompts: Int) {
+  first_step = inclining.next_step()
+  _ = follow_prompts(edit inclining, (edit ship, _) => read(edit ship), prompts)
+  if inclining.next_step() - first_step < prompts
+      and next_prompt(inclining).starts_with("FINISH,") {
+    send_all(edit inclining, ["FINISH"])
   }
-}
-
-fn rejection_lines(inclining: Inclining) -> List<Text> {
-  report.lines(inclining).filter(line => line.contains(" is rejected; "))
 }
 
 // A reason is the remark that went with the STRIKE, or else a cause and how far off she hung.
@@ -133,13 +126,13 @@ test "whatever the architect does, the guide's advice is allowed, and the report
   for what in acts {
     earlier = rejection_lines(inclining)
     act(edit inclining, what)
-    expect not guide.next_step(inclining).is_empty()
+    expect not next_prompt(inclining).is_empty()
 
     reported = rejection_lines(inclining)
     expect earlier.all(line => reported.has(line))
-    rejected = inclining.logbook.readings.filter(reading => reading.rejection is not none)
+    rejected = rejected_steps(inclining)
     expect reported.size == rejected.size
-    for i, reading in rejected { expect_reason(reported[i], reading.step) }
+    for i, step in rejected { expect_reason(reported[i], step) }
   }
 }
 
@@ -165,11 +158,11 @@ test "whatever the architect does, a preview has just the figures or the refusal
   }
 }
 
-// Obeys the prompts from ABANDON to the next run's first reading.
-fn begin_again(edit inclining: Inclining) {
-  obey(edit inclining, 4)
+// Follows the prompts from ABANDON to the next run's first reading.
+fn follow_into_next_run(edit inclining: Inclining) {
+  follow_calmly(edit inclining, 4)
   for line in ["SURVEYED", "AFLOAT 2 2 1.025 0", "BEGIN"] {
-    expect guide.next_step(inclining).cut(' ').0 == line.cut(' ').0
+    expect next_prompt(inclining).cut(' ').0 == line.cut(' ').0
     send_all(edit inclining, [line])
   }
 
@@ -200,7 +193,7 @@ test "whatever was done in the abandoned runs, they stay as shown and the result
     shown = history(inclining)
 
     for what in attempt.on_the_way_home { act(edit inclining, what) }
-    begin_again(edit inclining)
+    follow_into_next_run(edit inclining)
     expect rejection_lines(inclining) == reasons
   }
 
@@ -208,7 +201,7 @@ test "whatever was done in the abandoned runs, they stay as shown and the result
     if item.name != "staging" { send_all(edit inclining, ["DROP ITEM {item.name}"]) }
   }
 
-  obey(edit inclining, 16)
+  follow_calmly(edit inclining, 16)
   expect send(edit inclining, "FINISH") == calm_result
   expect history(inclining).first_items(shown.size) == shown
 }
@@ -240,15 +233,15 @@ test "near a quota, the guide's advice is still allowed" (spare: Spare, acts: [A
   }
 
   for what in acts { act(edit inclining, what) }
-  obey(edit inclining, 40)
+  follow_calmly(edit inclining, 40)
 }
 
 test "the guide gives up on a calm day only if the usual pattern doesn't fit in the quotas" {
   (readings, moves) = (each(7, 8, 9), each(6, 8, 10))
   var inclining = near_quotas(readings, moves)
-  obey(edit inclining, 40)
+  follow_calmly(edit inclining, 40)
   expected = if readings >= 8 and moves >= 8 { "REPORT, or QUIT" } else { "ABANDON <remark> " }
-  expect guide.next_step(inclining).starts_with(expected)
+  expect next_prompt(inclining).starts_with(expected)
 }
 
 test "any line gets a reply" (line: Text) {

@@ -1,60 +1,18 @@
 import random
-import ./helpers/barge { calm, calm_result, inclined, prepared_lines, read, table_lines }
-import ./helpers/dialogue { after, send, send_all }
+import ./helpers/barge {
+  calm, calm_result, inclined, obey, prepared_lines, read, table_lines, true_swing,
+}
+import ./helpers/dialogue {
+  after, follow_prompts, next_prompt, obey_with, rejected_steps, send, send_all,
+}
 import ./helpers/example
 import ./hull { Particulars }
 import ./units
 
-// Does as the guide says while it names a move or a reading, and returns the moves that it asked
-// for. Each prompt for a reading is passed to `take_reading`, which returns the reply. An architect
-// who's hasty takes a weight right across when it should stop half way, and makes no move to check.
-fn follow(
-  edit inclining: Inclining,
-  take_reading: fn(edit Inclining, Str) -> Text,
-  is_hasty: Bool = false,
-) -> List<Text> {
-  var moves = List<Text>()
-  for _ in 0..100 {
-    prompt = next_step(inclining)
-    match prompt.words().list() {
-      ["MOVE", _, _, _, "to", "check", ..] if is_hasty => break
-      ["MOVE", weight, from, "0.000"] if is_hasty and from.to_float() is some(place) =>
-        send_all(edit inclining, ["MOVE {weight} {from} {-place}"])
-      ["MOVE", weight, from, to, ..] if from.to_float() is not none => {
-        moves.push("{weight} {to}")
-        send_all(edit inclining, ["MOVE {weight} {from} {to}"])
-      }
-      ["READ", step, ..] =>
-        expect take_reading(edit inclining, prompt).starts_with("OK reading {step} ")
-      else => break
-    }
-  }
-
-  moves
-}
-
-// Follows the guide, which has to end by saying to finish.
-fn obey_with(
-  edit inclining: Inclining,
-  take_reading: fn(edit Inclining, Str) -> Text,
-) -> List<Text> {
-  moves = follow(edit inclining, take_reading)
-  expect next_step(inclining).starts_with("FINISH")
-  moves
-}
-
-// Obeys, with a push for each of the first readings.
-fn obey(edit inclining: Inclining, pushes: [Int]) -> List<Text> {
-  obey_with(edit inclining, (edit ship, _) => {
-    push = pushes.get(ship.logbook.readings.size) else 0
-    read(edit ship, push)
-  })
-}
-
 test "the guide asks for the table, the survey, the weights and the pendulums in turn" {
   var inclining = after([]), asked = List<Text>()
   for line in prepared_lines + ["BEGIN"] {
-    asked.push(next_step(inclining).cut(' ').0)
+    asked.push(next_prompt(inclining).cut(' ').0)
     send_all(edit inclining, [line])
   }
 
@@ -88,11 +46,11 @@ test "it leads home from moves of the architect's own" {
 
 test "it says what to put right before a repeat, and what to do if that fails too" {
   var inclining = inclined([0, 0, 0, 0, 0, 0, 20])
-  expect next_step(inclining)
+  expect next_prompt(inclining)
     == "READ 14 <fore> <aft> to repeat reading 13, once the moorings are slack"
   _ = read(edit inclining, 20)
-  expect next_step(inclining).contains("to repeat reading 14, once the moorings are slack; ")
-  expect next_step(inclining).ends_with("STRIKE those")
+  expect next_prompt(inclining).contains("to repeat reading 14, once the moorings are slack; ")
+  expect next_prompt(inclining).ends_with("STRIKE those")
 }
 
 test "when a repeat is rejected as wind too, it names the wind, the moorings and STRIKE" {
@@ -102,11 +60,11 @@ test "when a repeat is rejected as wind too, it names the wind, the moorings and
     "MOVE a 5 -5",
   ])
   expect send(edit inclining, "READ 7 607 385.6").contains("reading 7 is rejected; wind suspected")
-  expect next_step(inclining)
+  expect next_prompt(inclining)
     == "READ 8 <fore> <aft> to repeat reading 7, once the wind has settled"
 
   expect send(edit inclining, "READ 8 607 385.6").contains("reading 8 is rejected; wind suspected")
-  expect next_step(inclining)
+  expect next_prompt(inclining)
     == "READ 9 <fore> <aft> to repeat reading 8, after checking both the wind and the moorings; "
       + "if it's the earlier readings that were wrong, STRIKE those"
 
@@ -142,14 +100,15 @@ test "nor does such a mooring when slips hide the bend that it made" {
 test "where it has no move to offer, it says what's wanting" {
   central = prepared_lines.filter(line => not line.starts_with("WEIGHT"))
     + ["WEIGHT a 7.38 30 0 4", "BEGIN", "READ 1 0 0"]
-  expect next_step(after(central)).starts_with("MOVE <weight> <from-TCG> <to-TCG> to starboard")
-  expect next_step(inclined([0, 31, -17, -45, 22, 60, 9, -38, -11])).ends_with("aren't on one line")
+  expect next_prompt(after(central)).starts_with("MOVE <weight> <from-TCG> <to-TCG> to starboard")
+  expect next_prompt(inclined([0, 31, -17, -45, 22, 60, 9, -38, -11]))
+    .ends_with("aren't on one line")
 
   var inclining = inclined(calm)
   send_all(edit inclining, ["PENDULUM aft 3"])
-  expect next_step(inclining).ends_with("check their lengths")
+  expect next_prompt(inclining).ends_with("check their lengths")
   send_all(edit inclining, ["DROP ROW 1.5", "DROP ROW 2", "ROW 3 2214 5.5 30 30 36.9"])
-  expect next_step(inclining)
+  expect next_prompt(inclining)
     == "ROW or AFLOAT, since the table needs a ROW on each side of 2.000 m"
 }
 
@@ -181,10 +140,6 @@ fn weight_lines(port: [Kilograms], starboard: [Kilograms]) -> List<Text> {
 fn begun_with(port: [Kilograms], starboard: [Kilograms], tolerance: ToleranceMm) -> Inclining {
   others = prepared_lines.filter(line => not line.starts_with("WEIGHT"))
   after(others + weight_lines(port, starboard) + ["TOLERANCE {tolerance}", "BEGIN"])
-}
-
-fn rejected_steps(inclining: Inclining) -> List<Int> {
-  inclining.logbook.readings.filter(taken => not taken.counts()).map(taken => taken.step)
 }
 
 test "moorings at the outermost tilts cost the readings that they held, and nothing else" (
@@ -367,7 +322,11 @@ test "with one weight on a side, there's no result while a gust's reading counts
   gust = Gust { spoiled, push: each(-1, 1) * (times * tolerance + excess), slip }
 
   var inclining = begun_with(port, starboard, tolerance), rng = random.new(seed)
-  _ = follow(edit inclining, (edit ship, _) => gust.read(edit ship, edit rng), is_hasty)
+  _ = follow_prompts(
+    edit inclining,
+    (edit ship, _) => gust.read(edit ship, edit rng),
+    is_hasty: is_hasty,
+  )
   if inclining.logbook.readings[spoiled].counts() {
     expect is_hasty
     expect rejected_steps(inclining).is_empty()
@@ -435,7 +394,7 @@ test "whatever the weights, no result rests on a gust of over six times the tole
   gust = Gust { spoiled, push: each(-1, 1) * (13 + excess), slip: 0.0 }
 
   var inclining = weights.begun(), rng = random.new(0)
-  _ = follow(edit inclining, (edit ship, _) => gust.read(edit ship, edit rng))
+  _ = follow_prompts(edit inclining, (edit ship, _) => gust.read(edit ship, edit rng))
   is_issued = send(edit inclining, "FINISH").starts_with("OK")
   expect not (is_issued and inclining.logbook.readings[spoiled].counts())
 }
@@ -453,7 +412,7 @@ test "with one weight a side, moorings that hold both tilts cost only repeats" (
     if prompt.contains("once the moorings are slack") { taut.retain(side => side != outermost) }
     is_held = outermost is some(side) and taut.has(side)
     if is_held { held.push(ship.next_step()) }
-    read(edit ship, if is_held { -ship.deck.moment() / 738_000 / 5 } else { 0 })
+    read(edit ship, if is_held { -true_swing(ship) / 5 } else { 0 })
   })
 
   expect rejected_steps(inclining) == held
@@ -486,7 +445,7 @@ test "whatever the weights, and whatever moves came first, the prompts lead to t
 test "after one tilt each way, it leads to each check and then home" {
   var inclining = example.begun_with_a_and_c("7.38", "7.38")
   send_all(edit inclining, example.one_tilt_each_way("600 380", "400 220"))
-  expect next_step(inclining) == "MOVE a -5.000 0.000 to check reading 3"
+  expect next_prompt(inclining) == "MOVE a -5.000 0.000 to check reading 3"
   expect obey(edit inclining, []).join(", ") == "a 0.000, a -5.000, c 0.000, c 5.000"
   expect send(edit inclining, "FINISH") == example.two_weights_result
 }
@@ -540,7 +499,7 @@ test "a tilt from one millimetre's travel is checked by way of a larger one" {
 test "where no move on the deck would give a check, it says what's wanting" {
   var inclining = tilted_by_first_of([5], [6, -6, 0])
   narrow_as_saved(edit inclining)
-  expect next_step(inclining)
+  expect next_prompt(inclining)
     .starts_with("MOVE <weight> <from-TCG> <to-TCG> and READ, since no counted reading checks")
 }
 
@@ -574,7 +533,7 @@ test "what pushes the whole ship is never blamed on a pendulum" (
   push = each(-1, 1) * (6 * tolerance + excess)
 
   var inclining = begun_with(port, starboard, tolerance)
-  _ = follow(edit inclining, (edit ship, _) => {
+  _ = follow_prompts(edit inclining, (edit ship, _) => {
     [fore, aft] = lean.slips(ship)
     if ship.logbook.readings.size == spoiled {
       read(edit ship, push, [-fore, -aft])
@@ -594,7 +553,7 @@ test "a repeat that's rejected too gets the moorings checked, whatever was blame
     expect read(edit inclining, push, slips).contains("is rejected")
   }
 
-  expect next_step(inclining).contains("the moorings")
+  expect next_prompt(inclining).contains("the moorings")
 }
 
 // Takes every weight to each side in turn and then home, with a true reading at each.
@@ -619,18 +578,18 @@ test "after marks that lean, the prompts lead to a result with no figure made up
   usual_readings = 2 * (port.size + starboard.size) + 1
 
   var inclining = begun_with(port, starboard, tolerance)
-  _ = follow(edit inclining, (edit ship, _) => {
+  _ = follow_prompts(edit inclining, (edit ship, _) => {
     is_first_round = ship.logbook.readings.size < usual_readings
     read(edit ship, 0, if is_first_round { lean.slips(ship) } else { [0.0, 0.0] })
   })
 
   for _ in 0..3 {
-    if not next_step(inclining).contains("MOVE and READ again") { break }
+    if not next_prompt(inclining).contains("MOVE and READ again") { break }
     read_largest_tilts(edit inclining)
-    _ = follow(edit inclining, (edit ship, _) => read(edit ship))
+    _ = follow_prompts(edit inclining, (edit ship, _) => read(edit ship))
   }
 
-  expect next_step(inclining).starts_with("FINISH")
+  expect next_prompt(inclining).starts_with("FINISH")
 }
 
 // Each mark is within 2.5 mm of where its pendulum hung, and both lengths are right.
@@ -652,7 +611,7 @@ test "where slips make the pendulums disagree, the prompt offers more than a cha
     "READ 13 497.5 302.5",
   ])
   expect send(edit inclining, "FINISH").contains("the pendulums show different tilts")
-  expect next_step(inclining).contains("MOVE and READ again")
+  expect next_prompt(inclining).contains("MOVE and READ again")
 }
 
 // ## Whatever is read
@@ -667,13 +626,13 @@ test "the guide never runs out of moves before she has been read both ways" (
 ) {
   var inclining = begun_with(port, starboard, tolerance)
   stiffness = each(1, 4)
-  _ = follow(edit inclining, (edit ship, _) => {
-    swing = ship.deck.moment() / 738_000
+  _ = follow_prompts(edit inclining, (edit ship, _) => {
+    swing = true_swing(ship)
     push = pushes.get(ship.logbook.readings.size) else 0
     read(edit ship, swing / stiffness - swing + push)
   })
 
-  expect is_read_both_ways(inclining) or not next_step(inclining).starts_with("MOVE <weight>")
+  expect is_read_both_ways(inclining) or not next_prompt(inclining).starts_with("MOVE <weight>")
 }
 
 // ## Advice that would be refused
@@ -682,14 +641,14 @@ test "when the readings have run out, the prompt doesn't ask for another" {
   var inclining = inclined([0, 0, 0, 0, 0, 0, 20])
   while inclining.logbook.readings.size < 200 { _ = read(edit inclining, 20) }
   expect read(edit inclining) == "ERR full a test may have 200 readings"
-  expect next_step(inclining)
+  expect next_prompt(inclining)
     .starts_with("ABANDON <remark> to start again, since a run may have 200 readings")
 }
 
 test "when the figures lead to no ship, the prompt doesn't ask for FINISH" {
   var inclining = inclined(calm)
   send_all(edit inclining, ["REMOVE ballast 1500 30 0 1"])
-  expect next_step(inclining)
+  expect next_prompt(inclining)
     == "REPORT to find the figure to correct, since the survey leaves an empty ship of -60.000 t"
 }
 
@@ -698,13 +657,13 @@ test "when the figures lead to no ship, the prompt doesn't ask for FINISH" {
 test "a prompt for a new reading asks for slack moorings, and one for a repeat keeps its own advice" {
   var inclining = example.through("BEGIN")
   how = "in mm, on battens that read higher to starboard, with the moorings slack"
-  expect next_step(inclining) == "READ 1 <fore> <aft> {how}"
+  expect next_prompt(inclining) == "READ 1 <fore> <aft> {how}"
   send_all(edit inclining, ["READ 1 500 300", "MOVE a -5 5"])
-  expect next_step(inclining) == "READ 3 <fore> <aft> {how}"
+  expect next_prompt(inclining) == "READ 3 <fore> <aft> {how}"
 
-  expect next_step(example.through("READ 7"))
+  expect next_prompt(example.through("READ 7"))
     == "READ 8 <fore> <aft> to repeat reading 7, once the wind has settled"
-  expect next_step(example.through("READ 14"))
+  expect next_prompt(example.through("READ 14"))
     == "READ 15 <fore> <aft> to repeat reading 14, once the moorings are slack"
 }
 
@@ -726,7 +685,7 @@ test "moorings that would shorten every swing alike never reach the result" (
     ),
   )
   _ = obey_with(edit inclining, (edit ship, prompt) => {
-    swing = ship.deck.moment() / 738_000
+    swing = true_swing(ship)
     read(edit ship, if prompt.contains("moorings") { 0 } else { -swing * held / 100 })
   })
 
@@ -737,7 +696,7 @@ test "moorings that would shorten every swing alike never reach the result" (
 // ## What the entries can't show
 
 test "the first run's prompt for the drafts, and HELP, ask for the test weights to be aboard" {
-  expect next_step(example.through("ROW 2.5"))
+  expect next_prompt(example.through("ROW 2.5"))
     == "AFLOAT <aft-draft> <forward-draft> <density> <list> once every ROW is in, with the test "
       + "weights aboard in their starting places"
   expect protocol.help().any(line => {
@@ -747,10 +706,10 @@ test "the first run's prompt for the drafts, and HELP, ask for the test weights 
 }
 
 test "each run's prompt for the survey leaves out the test weights" {
-  expect next_step(example.through("AFLOAT"))
+  expect next_prompt(example.through("AFLOAT"))
     == "REMOVE <item> <tonnes> <LCG> <TCG> <VCG>, ADD or TANK for each item but the test weights, "
       + "and then SURVEYED"
-  expect next_step(after(example.lines() + ["ABANDON b is too hard to reach"]))
+  expect next_prompt(after(example.lines() + ["ABANDON b is too hard to reach"]))
     == "SURVEYED once the survey has what's aboard now, but for the test weights"
 }
 
@@ -775,7 +734,7 @@ fn survey_as_asked(prompt: Str, kilograms: Int) -> List<Text> {
 // Makes the entries that the prompts ask for, through BEGIN.
 fn prepare_as_asked(edit inclining: Inclining, weights: [Text], kilograms: Int) {
   while inclining.stage is :preparing {
-    prompt = next_step(inclining)
+    prompt = next_prompt(inclining)
     lines: List<Text> = match prompt.cut(' ').0 {
       "HULL" | "ROW" => table_lines
       "AFLOAT" => [drafts_as_asked(prompt, kilograms)]

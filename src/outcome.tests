@@ -1,6 +1,5 @@
-import ./guide
 import ./helpers/barge { calm, calm_result, inclined }
-import ./helpers/dialogue { after, send, send_all }
+import ./helpers/dialogue { after, next_prompt, send, send_all }
 import ./helpers/example
 
 test "the barge's result is the one worked out by hand" {
@@ -73,7 +72,7 @@ test "a lone pendulum that's typed as 50 m for 5 m gets no result until it's cor
   var inclining = after(example.lines_with_fore_alone("50"))
   reason = "the center of gravity is outside the hull: the empty ship's VCG is -19.203 m, "
     + "and the tested ship's VCG is -18.100 m"
-  expect guide.next_step(inclining) == "REPORT to find the figure to correct, since {reason}"
+  expect next_prompt(inclining) == "REPORT to find the figure to correct, since {reason}"
   expect send(edit inclining, "FINISH") == "ERR implausible {reason}"
 
   send_all(edit inclining, ["PENDULUM fore 5"])

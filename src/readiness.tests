@@ -1,6 +1,5 @@
-import ./guide
 import ./helpers/barge { calm, calm_result, inclined, prepared_lines, read }
-import ./helpers/dialogue { after, send, send_all }
+import ./helpers/dialogue { after, next_prompt, rejections, send, send_all }
 import ./helpers/example
 import ./logbook { Pendulum, Reason }
 import ./units { Metres, Position }
@@ -102,7 +101,7 @@ test "moorings that take a fifth off the only tilt to each side give no result" 
   var inclining = example.begun_with_a_and_c("7.38", "7.38")
   send_all(edit inclining, example.one_tilt_each_way("580 364", "420 236"))
   expect send(edit inclining, "FINISH") == unchecked("starboard or to port")
-  expect guide.next_step(inclining).starts_with("MOVE a -5.000 0.000")
+  expect next_prompt(inclining).starts_with("MOVE a -5.000 0.000")
 }
 
 test "half tilts show those moorings up" {
@@ -112,10 +111,7 @@ test "half tilts show those moorings up" {
     "MOVE a 5 -5", "READ 7 500 300", "MOVE c 5 0", "READ 9 450 260", "MOVE c 0 -5",
     "READ 11 420 236",
   ])
-  rejected = inclining.logbook.readings.filter_map(
-    reading => reading.rejection.map(reason => (reading.step, reason.cause))
-  )
-  expect rejected == [(5, :mooring), (11, :mooring)]
+  expect rejections(inclining) == [(5, :mooring), (11, :mooring)]
 
   send_all(edit inclining, [
     "READ 12 400 220", "MOVE c -5 5", "MOVE a -5 5", "READ 15 600 380", "MOVE a 5 -5",

@@ -1,14 +1,7 @@
 import ./helpers/barge { inclined, prepared_lines, read, usual_moves }
-import ./helpers/dialogue { after, send, send_all }
+import ./helpers/dialogue { after, rejected_steps, rejection_lines, rejections, send, send_all }
 import ./helpers/example
 import ./inclining { Inclining }
-import ./report
-
-fn rejections(inclining: Inclining) -> List<(Int, Cause)> {
-  inclining.logbook.readings.filter_map(
-    reading => reading.rejection.map(reason => (reading.step, reason.cause))
-  )
-}
 
 type Jitter = Int where -1 <= it <= 1
 
@@ -20,7 +13,7 @@ test "a gust at any one reading gets that reading rejected, and no other" {
   index = each(0..9)
   var pushes = List.filled(9, 0)
   pushes[index] = each(-60, -8, 8, 60)
-  expect rejections(inclined(pushes)).map(rejection => rejection.0) == [2 * index + 1]
+  expect rejected_steps(inclined(pushes)) == [2 * index + 1]
 }
 
 test "a ship that doesn't come back upright suggests wind" {
@@ -134,8 +127,8 @@ test "one repeat with the mooring slack leads to the result" {
     "READ 18 695 456", "MOVE a 5 -5", "MOVE b 5 -5", "READ 21 500 300",
   ])
   expect send(edit inclining, "FINISH") == lighter_result
-  rejected = report.lines(inclining).filter(line => line.contains(" is rejected; "))
-  expect rejected.map(line => line.cut(';').0) == ["reading 5 is rejected", "reading 6 is rejected"]
+  expect rejection_lines(inclining).map(line => line.cut(';').0)
+    == ["reading 5 is rejected", "reading 6 is rejected"]
 }
 
 test "a mooring that's slackened in time is blamed at once" {

@@ -1,8 +1,7 @@
 // The barge that most tests incline. She's a box, 60 m by 12 m, that floats level and has one item
 // to survey, so her figures can be worked out by hand. example.tests has the other ship.
-import ../guide
 import ../inclining { Inclining }
-import ./dialogue { after, send, send_all }
+import ./dialogue { after, follow_prompts, obey_with, send, send_all }
 
 pub const table_lines: List<Text> = [
   "HULL 60 12 1.025",
@@ -31,12 +30,19 @@ pub const usual_moves: List<Text> = [
   "MOVE c 5 -5", "MOVE d 5 -5", "MOVE c -5 5", "MOVE d -5 5",
 ]
 
+// Shifting this many kilogram-millimetres swings the fore pendulum by one millimetre.
+const moment_per_mm = 738_000
+
+// Returns how many whole millimetres to starboard the weights have swung the fore pendulum.
+pub fn true_swing(inclining: Inclining) -> Int { inclining.deck.moment() / moment_per_mm }
+
 // Reads the pendulums of a barge whose GM is 2.5 m. Something else has pushed the fore one `push`
-// millimetres to starboard, and the aft one in proportion. Each is then misread by its slip.
+// millimetres to starboard, and any aft one in proportion. Each is then misread by its slip.
 pub fn read(edit inclining: Inclining, push: Int = 0, slips: [F64; 2] = [0.0, 0.0]) -> Text {
-  swing = F64(inclining.deck.moment()) / 738_000.0 + F64(push)
-  (fore, aft) = (500.0 + swing + slips[0], 300.0 + 0.8 * swing + slips[1])
-  send(edit inclining, "READ {inclining.next_step()} {fore.to_fixed(1)} {aft.to_fixed(1)}")
+  swing = F64(inclining.deck.moment()) / F64(moment_per_mm) + F64(push)
+  marks = [500.0 + swing + slips[0], 300.0 + 0.8 * swing + slips[1]].map(mark => mark.to_fixed(1))
+  hung = inclining.logbook.pendulums.size
+  send(edit inclining, "READ {inclining.next_step()} {marks[..hung].join(" ")}")
 }
 
 pub const calm: List<Int> = [0, 0, 0, 0, 0, 0, 0, 0, 0]
@@ -56,18 +62,17 @@ pub fn inclined(pushes: [Int]) -> Inclining {
   inclining
 }
 
-// Makes the moves and takes the readings that the prompts name, in a wind that never changes.
-pub fn steady_run(edit inclining: Inclining) {
-  loop {
-    prompt = guide.next_step(inclining)
-    swing = 10.0 + F64(inclining.deck.moment()) / 738_000.0
-    marks = [500.0 + swing, 300.0 + 0.8 * swing].map(mark => mark.to_fixed(1))
-    line = match prompt.words().list() {
-      ["MOVE", weight, from, to, ..] if from.to_float() is not none => "MOVE {weight} {from} {to}"
-      ["READ", step, ..] => "READ {step} {marks[..inclining.logbook.pendulums.size].join(" ")}"
-      else => return
-    }
+// Follows the prompts until they say to finish, with a push for each of the run's first readings.
+// Returns the moves that they asked for.
+pub fn obey(edit inclining: Inclining, pushes: [Int]) -> List<Text> {
+  obey_with(edit inclining, (edit ship, _) => {
+    push = pushes.get(ship.logbook.readings.size) else 0
+    read(edit ship, push)
+  })
+}
 
-    send_all(edit inclining, [line])
-  }
+// Follows the prompts as far as they lead, in a wind that never changes. Fore reads 510 and aft 308
+// with the weights home.
+pub fn steady_run(edit inclining: Inclining) {
+  _ = follow_prompts(edit inclining, (edit ship, _) => read(edit ship, 10))
 }
