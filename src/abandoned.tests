@@ -223,7 +223,7 @@ test "the offer comes with a move for a repeat too, and ends once the repeat is 
 }
 
 fn with_light_weights() -> Inclining {
-  example.begun_with([
+  example.with_weights([
     "WEIGHT a 0.5 28 -5 4.5",
     "WEIGHT b 0.5 32 -5 4.5",
     "WEIGHT c 0.5 26 5 4.5",

@@ -100,7 +100,7 @@ test "a preview gives away no figures that FINISH would refuse, and says why" {
     "ERR early the readings aren't on one line",
   )
   expect_no_preview(
-    example.begun_with_a_and_c("7.38", "7.38"),
+    example.with_a_and_c("7.38", "7.38"),
     example.one_tilt_each_way("580 364", "420 236"),
     "ERR early no counted reading checks",
   )

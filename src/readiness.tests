@@ -98,14 +98,14 @@ fn unchecked(sides: Str) -> Text {
 }
 
 test "moorings that take a fifth off the only tilt to each side give no result" {
-  var inclining = example.begun_with_a_and_c("7.38", "7.38")
+  var inclining = example.with_a_and_c("7.38", "7.38")
   send_all(edit inclining, example.one_tilt_each_way("580 364", "420 236"))
   expect send(edit inclining, "FINISH") == unchecked("starboard or to port")
   expect next_prompt(inclining).starts_with("MOVE a -5.000 0.000")
 }
 
 test "half tilts show those moorings up" {
-  var inclining = example.begun_with_a_and_c("7.38", "7.38")
+  var inclining = example.with_a_and_c("7.38", "7.38")
   send_all(edit inclining, [
     "READ 1 500 300", "MOVE a -5 0", "READ 3 550 340", "MOVE a 0 5", "READ 5 580 364",
     "MOVE a 5 -5", "READ 7 500 300", "MOVE c 5 0", "READ 9 450 260", "MOVE c 0 -5",
@@ -127,7 +127,7 @@ test "a check has from a third to three quarters of the largest moment, to the m
     ("-1.666", "533.3 326.7", true),
     ("-1.667", "533.3 326.7", false),
   )
-  var inclining = example.begun_with_a_and_c("7.38", "7.38")
+  var inclining = example.with_a_and_c("7.38", "7.38")
   send_all(edit inclining, example.one_tilt_each_way("600 380", "400 220"))
   send_all(edit inclining, [
     "MOVE a -5 {place}",
@@ -143,7 +143,7 @@ test "a check has from a third to three quarters of the largest moment, to the m
 }
 
 test "a gust at a tilt that dwarfs the other gives no result, and its check gets it rejected" {
-  var inclining = example.begun_with_a_and_c("22", "1.85")
+  var inclining = example.with_a_and_c("22", "1.85")
   send_all(edit inclining, example.one_tilt_each_way("828.1 562.5", "474.9 279.9"))
   expect send(edit inclining, "FINISH") == unchecked("starboard or to port")
 

@@ -92,7 +92,7 @@ const lighter_result = "OK the empty ship weighs 1402.369 t; LCG 30.262 m, TCG 0
 
 // Makes it as far as the first move to port, after two readings that a mooring held back.
 fn held_to_starboard(b: Str, held_marks: Str, marks_for_b: Str) -> Inclining {
-  var inclining = example.begun_with_b(b)
+  var inclining = example.with_b(b)
   send_all(
     edit inclining,
     out_to_starboard + [
@@ -132,13 +132,13 @@ test "one repeat with the mooring slack leads to the result" {
 }
 
 test "a mooring that's slackened in time is blamed at once" {
-  var inclining = example.begun_with_b("7.011")
+  var inclining = example.with_b("7.011")
   send_all(edit inclining, out_to_starboard + ["READ 5 675 440", "READ 6 695 456"])
   expect rejections(inclining) == [(5, :mooring)]
 }
 
 test "a gust that spoils the first reading is still blamed on the wind" {
-  var inclining = example.begun_with_b("7.011")
+  var inclining = example.with_b("7.011")
   send_all(edit inclining, [
     "READ 1 520 316", "MOVE a -5 5", "READ 3 600 380", "MOVE b -5 5", "READ 5 695 456",
     "READ 6 695 456", "MOVE a 5 -5", "READ 8 595 376", "MOVE b 5 -5", "READ 10 500 300",
@@ -151,7 +151,7 @@ test "a gust that spoils the first reading is still blamed on the wind" {
 
 // Each mark is within 0.9 mm of where its pendulum hung.
 test "a mooring that holds back both pendulums isn't blamed on one of them" {
-  var inclining = example.begun_with_b("7.011")
+  var inclining = example.with_b("7.011")
   send_all(edit inclining, [
     "READ 1 499.1 300.9",
     "MOVE a -5 5",

@@ -1,7 +1,8 @@
 // The barge that most tests incline. She's a box, 60 m by 12 m, that floats level and has one item
 // to survey, so her figures can be worked out by hand. example.tests has the other ship.
 import ../inclining { Inclining }
-import ./dialogue { after, follow_prompts, obey_with, send, send_all }
+import ../units
+import ./dialogue { after, arrange, follow_prompts, obey_with, send, send_all }
 
 pub const table_lines: List<Text> = [
   "HULL 60 12 1.025",
@@ -23,6 +24,10 @@ pub const prepared_lines: List<Text> = table_lines + [
   "PENDULUM fore 5",
   "PENDULUM aft 4",
 ]
+
+pub fn lines_but_weights() -> List<Text> {
+  prepared_lines.filter(line => not line.starts_with("WEIGHT"))
+}
 
 // The usual eight moves, which take two weights to starboard and back, and two to port and back.
 pub const usual_moves: List<Text> = [
@@ -60,6 +65,18 @@ pub fn inclined(pushes: [Int]) -> Inclining {
   }
 
   inclining
+}
+
+// Takes every weight to each side in turn and then home, with a true reading at each.
+pub fn read_largest_tilts(edit inclining: Inclining) {
+  homes = inclining.deck.weights.map(weight => weight.start.tcg)
+  for side in [units.Position(5), units.Position(-5)] {
+    arrange(edit inclining, homes.map(_ => side))
+    _ = read(edit inclining)
+  }
+
+  arrange(edit inclining, homes)
+  _ = read(edit inclining)
 }
 
 // Follows the prompts until they say to finish, with a push for each of the run's first readings.

@@ -4,7 +4,9 @@ import ../guide
 import ../inclining { Inclining }
 import ../logbook { Cause }
 import ../protocol
+import ../readiness { Side }
 import ../report
+import ../units
 
 // Returns the reply without its prompt. As in the server, a refused command's draft is discarded.
 pub fn send(edit inclining: Inclining, line: Str) -> Text {
@@ -29,6 +31,20 @@ pub fn after(lines: [Text]) -> Inclining {
   var inclining = Inclining("Barge")
   send_all(edit inclining, lines)
   inclining
+}
+
+// Takes the weights to these places, in the order that they were entered.
+pub fn arrange(edit inclining: Inclining, places: [units.Position]) {
+  for i, place in places {
+    weight = inclining.deck.weights[i]
+    if weight.at != place {
+      send_all(edit inclining, ["MOVE {weight.name} {weight.at} {place}"])
+    }
+  }
+}
+
+pub fn is_read_both_ways(inclining: Inclining) -> Bool {
+  Side.all.all(side => inclining.logbook.readings.any(taken => side.sign * taken.moment > 0))
 }
 
 // ## Following the prompts

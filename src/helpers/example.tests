@@ -43,12 +43,12 @@ pub fn lines_with_fore_alone(length: Str) -> List<Text> {
 }
 
 // Returns her test just after BEGIN, with these lines for its weights.
-pub fn begun_with(weights: List<Text>) -> Inclining {
+pub fn with_weights(weights: List<Text>) -> Inclining {
   after(split_at("WEIGHT").0 + weights + ["PENDULUM fore 5", "PENDULUM aft 4", "BEGIN"])
 }
 
-pub fn begun_with_b(tonnes: Str) -> Inclining {
-  begun_with([
+pub fn with_b(tonnes: Str) -> Inclining {
+  with_weights([
     "WEIGHT a 7.38 28 -5 4.5",
     "WEIGHT b {tonnes} 32 -5 4.5",
     "WEIGHT c 7.38 26 5 4.5",
@@ -56,8 +56,8 @@ pub fn begun_with_b(tonnes: Str) -> Inclining {
   ])
 }
 
-pub fn begun_with_a_and_c(a_tonnes: Str, c_tonnes: Str) -> Inclining {
-  begun_with(["WEIGHT a {a_tonnes} 28 -5 4.5", "WEIGHT c {c_tonnes} 26 5 4.5"])
+pub fn with_a_and_c(a_tonnes: Str, c_tonnes: Str) -> Inclining {
+  with_weights(["WEIGHT a {a_tonnes} 28 -5 4.5", "WEIGHT c {c_tonnes} 26 5 4.5"])
 }
 
 // The reply to FINISH when a and c are 7.38 t each, and the readings are true.
