@@ -19,6 +19,12 @@ pub const true_result =
 
 pub const drafts = "AFLOAT 2.05 1.95 1.025 0.2"
 
+// A correction to those drafts, and what FINISH issues after her lines and that.
+pub const fresh_water = "AFLOAT 2.05 1.95 1.000 0.2"
+
+pub const fresh_water_figures =
+  "the empty ship weighs 1366.000 t; LCG 30.275 m, TCG 0.009 m, VCG 4.416 m"
+
 // Returns the lines before the first that begins with these words, and those from it on.
 pub fn split_at(words: Str) -> (List<Text>, List<Text>) {
   all = lines()
