@@ -269,6 +269,14 @@ fn use_up_readings(edit inclining: Inclining) {
   }
 }
 
+test "once the readings have run out, a slip in a READ is refused as that, and a weight may still move" {
+  var inclining = example.through("BEGIN")
+  use_up_readings(edit inclining)
+  expect send(edit inclining, "READ 201 500") == "ERR usage write READ 201 <fore> <aft>"
+  expect send(edit inclining, "READ 201 500 300") == "ERR full a test may have 200 readings"
+  expect send(edit inclining, "MOVE a -5 5").starts_with("OK step 201:")
+}
+
 test "each run has its own readings, and only the last ends in NEW" {
   var inclining = example.through("BEGIN")
   use_up_readings(edit inclining)

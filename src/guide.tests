@@ -1,8 +1,8 @@
 // What the prompts say. plan.tests has which moves they ask for.
 import ./helpers/barge {
-  calm, inclined, lines_but_weights, obey, prepared_lines, read, table_lines,
+  calm, inclined, lines_but_weights, obey, prepared_lines, read, table_lines, true_swing,
 }
-import ./helpers/dialogue { after, next_prompt, rejected_steps, send, send_all }
+import ./helpers/dialogue { after, follow_prompts, next_prompt, rejected_steps, send, send_all }
 import ./helpers/drawn { Stack, weight_lines }
 import ./helpers/example
 import ./units
@@ -160,6 +160,18 @@ test "where it has no move to offer, it says what's wanting" {
   send_all(edit inclining, ["DROP ROW 1.5", "DROP ROW 2", "ROW 3 2214 5.5 30 30 36.9"])
   expect next_prompt(inclining)
     == "ROW or AFLOAT, since the table needs a ROW on each side of 2.000 m"
+}
+
+test "a jammed pendulum gets no reading rejected, and a prompt for more tilt" {
+  var inclining = example.through("BEGIN")
+  _ = follow_prompts(edit inclining, (edit ship, _) => {
+    send(edit ship, "READ {ship.next_step()} {500 + true_swing(ship)} 300")
+  })
+
+  expect rejected_steps(inclining).is_empty() and inclining.logbook.readings.size == 9
+  expect next_prompt(inclining)
+    == "MOVE <weight> <from-TCG> <to-TCG> to starboard, since no counted reading has every "
+      + "pendulum 20.0 mm or more to starboard of upright; or ABANDON <remark> to start again"
 }
 
 test "when the readings have run out, the prompt doesn't ask for another" {

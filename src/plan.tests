@@ -169,3 +169,12 @@ test "where no move on the deck would give a check, it says what's wanting" {
   expect next_prompt(inclining)
     .starts_with("MOVE <weight> <from-TCG> <to-TCG> and READ, since no counted reading checks")
 }
+
+test "with a saved hull that's too narrow, a prompt may name a move over the side until it's widened" {
+  var inclining = example.through("READ 5")
+  narrow_as_saved(edit inclining)
+  if each(false, true) { send_all(edit inclining, ["ABANDON rain"]) }
+  expect next_prompt(inclining) == "MOVE a 5.000 -5.000"
+  expect send(edit inclining, "MOVE a 5 -5").starts_with("ERR implausible")
+  send_all(edit inclining, ["HULL 60 12 1.025", "MOVE a 5 -5"])
+}

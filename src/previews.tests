@@ -1,11 +1,14 @@
 // What a connection is shown in a PREVIEW, and what its FINISH may then issue. inclining.tests has
 // when a run has earned one.
 import server/scenarios { set_disk_fault }
+import ./helpers/barge { steady_run }
 import ./helpers/client {
   answer, connect, exchange, finish_prompt, join_test, play, preview_example, previewed, send,
   send_all, stale,
 }
+import ./helpers/dialogue
 import ./helpers/example
+import ./inclining { Inclining }
 import ./main { with_server }
 
 with scenarios
@@ -88,6 +91,46 @@ test "after my own change, FINISH needs a new PREVIEW, and its other refusals co
     figures = send("ann", "PREVIEW").trim_prefix(previewed)
     expect figures.starts_with("the empty ship weighs 1366.000 t")
     expect send("ann", "FINISH") == "OK {figures}"
+  })
+}
+
+// Returns the moves and the readings of the present run, as they were sent.
+fn run_lines(inclining: Inclining) -> List<Text> {
+  moves = inclining.deck.moves.map(move => (move.step, "MOVE {move.weight} {move.from} {move.to}"))
+  readings = inclining.logbook.readings.map(
+    reading => (reading.step, "READ {reading.step} {reading.marks[0]} {reading.marks[1]}")
+  )
+  (moves + readings).sorted().map(((_, line)) => line)
+}
+
+test "the figures that I was shown in one run hold up my FINISH in the next" {
+  next_run: List<Text> = ["ABANDON rain", "SURVEYED", example.drafts, "BEGIN"]
+  var rehearsal = dialogue.after(example.lines() + next_run)
+  steady_run(edit rehearsal)
+
+  with_server(() => {
+    _ = preview_example("ann")
+    send_all("ann", next_run)
+    for line in run_lines(rehearsal) {
+      expect exchange("ann", "").contains("NEXT {line.words().list()[..2].join(" ")} ")
+      send_all("ann", [line])
+    }
+
+    expect exchange("ann", "").ends_with(preview_prompt)
+    expect send("ann", "FINISH") == stale
+    send_all("ann", ["PREVIEW"])
+    expect send("ann", "FINISH") == example.true_result
+  })
+}
+
+test "an OPEN with no key leaves the test, and no preview counts once I'm back in it" {
+  with_server(() => {
+    key = preview_example("ann")
+    send_all("ann", [example.fresh_water])
+    expect send("ann", "OPEN") == "ERR usage write OPEN <key>"
+    expect send("ann", "FINISH") == "ERR early start a NEW test or OPEN one first"
+    send_all("ann", ["OPEN {key.upper_ascii()}"])
+    expect send("ann", "FINISH") == "OK {example.fresh_water_figures}"
   })
 }
 

@@ -177,3 +177,20 @@ test "abandoned runs come first, in order, each followed by its moves home" {
     not issued
     """
 }
+
+test "a move home is shown once, even if the next run has no reading" {
+  var inclining = example.through("READ 3")
+  send_all(edit inclining, [
+    "ABANDON rain",
+    "MOVE a 5 -5",
+    "SURVEYED",
+    example.drafts,
+    "BEGIN",
+    "ABANDON more rain",
+  ])
+  (written, move) = (lines(inclining).join("\n"), "4 move a from 5.000 to -5.000")
+  expect written.count(move) == 1
+  expect written.contains("== Moves home after run 1\n{move}\n")
+  expect written.contains("== Run 2: moves and readings\nnone\n")
+  expect not written.contains("Moves home after run 2")
+}

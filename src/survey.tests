@@ -24,6 +24,14 @@ test "an item that's in the wrong place is removed there and added where it belo
   expect survey.empty_ship(tested, []) == Load { ..tested, vcg: 4.1 }
 }
 
+test "an item that's in the wrong place needs a second name for its ADD" {
+  var inclining = after(example.lines() + ["REMOVE pump 3 10 0 6"])
+  expect send(edit inclining, "ADD Pump 3 20 0 1").starts_with("ERR exists")
+  send_all(edit inclining, ["ADD pump-fitted 3 20 0 1"])
+  expect send(edit inclining, "FINISH")
+    == "OK the empty ship weighs 1402.000 t; LCG 30.283 m, TCG 0.009 m, VCG 4.472 m"
+}
+
 test "a survey that leaves no ship is refused" {
   survey = after(["REMOVE ballast {each("1000", "1200", "999.999")} 1 0 1"]).survey
   expect survey.empty_ship(tested, []) fails Refusal { code: :implausible, .. }
@@ -42,7 +50,9 @@ test "a second item of the same name doesn't replace the first" {
 const listed_as_a =
   "ERR exists those are the figures of the test weight a, which is taken off already"
 
-const listed_as_block = "ERR exists those are the figures of block in the survey; DROP ITEM it first, or it's taken off twice"
+fn listed_in_survey(item: Str) -> Text {
+  "ERR exists those are the figures of {item} in the survey; DROP ITEM it first, or it's taken off twice"
+}
 
 test "a REMOVE with a test weight's starting figures is refused, whatever its name" {
   (so_far, rest) = example.split_at("MOVE b -5 5")
@@ -59,7 +69,7 @@ test "a REMOVE with a test weight's starting figures is refused, whatever its na
 test "a WEIGHT with a REMOVE's figures is refused until that's dropped" {
   (so_far, rest) = example.split_at("SURVEYED")
   var inclining = after(so_far + ["REMOVE block 7.38 28 -5 4.5", "SURVEYED"])
-  expect send(edit inclining, "WEIGHT a 7.38 28 -5 4.5") == listed_as_block
+  expect send(edit inclining, "WEIGHT a 7.38 28 -5 4.5") == listed_in_survey("block")
   send_all(edit inclining, ["DROP ITEM block"] + copy rest[1..])
   expect send(edit inclining, "FINISH") == "OK {example.figures}"
 }
@@ -108,4 +118,24 @@ test "any other reason to refuse a REMOVE or a WEIGHT comes first" {
   for line in ["WEIGHT e 6.48 40 0 9", "REMOVE block 7.38 28 -5 4.5"] {
     expect send(edit finished, line).starts_with("ERR late")
   }
+}
+
+test "between runs, a WEIGHT is early before it's a twin, and one that's refused needs no new drafts" {
+  var inclining = example.through("READ 3")
+  send_all(edit inclining, ["ABANDON rain"])
+  expect send(edit inclining, "REMOVE x 7.38 28 -5 4.5") == listed_as_a
+  expect send(edit inclining, "WEIGHT e 6.48 40 0 9").starts_with("ERR early")
+
+  send_all(edit inclining, ["MOVE a 5 -5", "SURVEYED", example.drafts])
+  expect send(edit inclining, "WEIGHT e 6.48 40 0 9") == listed_in_survey("staging")
+  send_all(edit inclining, ["BEGIN"])
+}
+
+test "a WEIGHT's refusal names the first REMOVE with its figures, and the first run needs no new drafts" {
+  var inclining =
+    after(example.split_at("BEGIN").0 + ["REMOVE fender 1 30 0 4", "REMOVE buffer 1 30 0 4"])
+  expect send(edit inclining, "WEIGHT e 1 30 0 4") == listed_in_survey("fender")
+  send_all(edit inclining, ["DROP ITEM fender"])
+  expect send(edit inclining, "WEIGHT e 1 30 0 4") == listed_in_survey("buffer")
+  send_all(edit inclining, ["DROP WEIGHT b", "BEGIN"])
 }
