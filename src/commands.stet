@@ -90,11 +90,11 @@ pub fn run(edit inclining: Inclining, command: Command, shown: Outcome?) -> Answ
       Answer("the survey has {inclining.survey.items.size.with_noun("item", "items")}")
     }
     :weight(name, start) => {
-      inclining.add_weight(name, start)
+      inclining.change_weights(:add(name, start))
       Answer("{name} starts at {start.tcg} m")
     }
     :drop_weight(name) => {
-      inclining.drop_weight(name)
+      inclining.change_weights(:drop(name))
       Answer("dropped the weight {name}")
     }
     :pendulum(pendulum) => {

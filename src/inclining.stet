@@ -106,19 +106,22 @@ pub fn Inclining.add_item(edit self, item: Item) {
   @survey.add(item, @deck.weights)
 }
 
-// Only for the first run may the drafts be entered before the weights.
-pub fn Inclining.add_weight(edit self, name: Name, start: Load) {
+pub type WeightChange = add(name: Name, start: Load) | drop(name: Name)
+
+pub fn Inclining.change_weights(edit self, change: WeightChange) {
   @check_preparing()
   @check_returned()
-  @deck.add(name, start, @hull.breadth(), @survey.items)
-  if not @is_first_run() { @has_stale_drafts = true }
+  match change {
+    :add(name, start) => @deck.add(name, start, @hull.breadth(), @survey.items)
+    :drop(name) => @deck.drop(name)
+  }
+
+  outdate_drafts(edit self)
 }
 
-pub fn Inclining.drop_weight(edit self, name: Name) {
-  @check_preparing()
-  @check_returned()
-  @deck.drop(name)
-  if not @is_first_run() { @has_stale_drafts = true }
+// She may float differently now. Only the first run's drafts may be entered before its weights.
+fn outdate_drafts(edit inclining: Inclining) {
+  if not inclining.is_first_run() { inclining.has_stale_drafts = true }
 }
 
 // A pendulum's length can be corrected after BEGIN too.
@@ -242,7 +245,7 @@ pub fn Inclining.abandon(edit self, remark: Label) {
   @deck.clear_moves()
   @logbook.clear_readings()
   @survey.reopen()
-  @has_stale_drafts = true
+  outdate_drafts(edit self)
   @stage = :preparing
 }
 
