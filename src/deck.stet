@@ -57,7 +57,10 @@ pub spec fn is_one_move(before: Deck, after: Deck, move: Move) -> Bool {
     }
 }
 
-pub fn Deck.shift(edit self, move: Move, breadth: Length, quota_holder: Str) {
+// A move fails with this only if there's nothing else wrong with it.
+pub data OutOfMoves {}
+
+pub fn Deck.shift(edit self, move: Move, breadth: Length) {
   claim if succeeds { is_one_move(old self, self, move) } else { identical(self, old self) }
 
   // A weight can always go from where it stands to another place on the deck, within the quota.
@@ -75,9 +78,7 @@ pub fn Deck.shift(edit self, move: Move, breadth: Length, quota_holder: Str) {
 
   if move.to == at { fail Refusal(:usage, "{move.weight} is at {at} m already") }
   check_on_deck(move.to, breadth)
-  if @moves.size >= max_moves {
-    fail Refusal(:full, "{quota_holder} may have {max_moves} moves")
-  }
+  if @moves.size >= max_moves { fail OutOfMoves {} }
 
   @weights[index].at = move.to
   @moves.push(move)

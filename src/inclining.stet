@@ -4,9 +4,9 @@ part inclining_rules
 
 import server/store
 import ./abandoned { AbandonedRun }
-import ./deck { Deck, Move }
+import ./deck { Deck, max_moves, Move, OutOfMoves }
 import ./hull { Flotation, Hull, Particulars, Waterline }
-import ./logbook { keeps_readings, Logbook, Pendulum, Reading, Reason }
+import ./logbook { keeps_readings, Logbook, max_readings, OutOfReadings, Pendulum, Reading, Reason }
 import ./outcome { Outcome }
 import ./readiness
 import ./refusal { Refusal }
@@ -163,8 +163,9 @@ pub fn Inclining.next_step(self) -> Int {
 }
 
 // The quotas of moves and readings are each run's, and so a test's until it has a second run.
-fn Inclining.quota_holder(self) -> Text {
-  if @is_first_run() { "a test" } else { "a run" }
+fn Inclining.over_quota(self, quota: Str) -> Refusal {
+  holder = if @is_first_run() { "a test" } else { "a run" }
+  Refusal(:full, "{holder} may have {quota}")
 }
 
 pub fn Inclining.move_weight(edit self, weight: Name, from: Position, to: Position) {
@@ -175,7 +176,8 @@ pub fn Inclining.move_weight(edit self, weight: Name, from: Position, to: Positi
     }
   }
 
-  @deck.shift(Move { step: @next_step(), weight, from, to }, @hull.breadth(), @quota_holder())
+  move = Move { step: @next_step(), weight, from, to }
+  @deck.shift(move, @hull.breadth()) catch OutOfMoves(_) { fail @over_quota("{max_moves} moves") }
 }
 
 // The step's number keeps a reading from being entered twice, or after somebody else's move.
@@ -194,10 +196,8 @@ pub fn Inclining.read(edit self, step: Int, marks: List<Mark>) {
 
   @check_moving()
   if step != @next_step() { fail Refusal(:stale, "the next step is {@next_step()}") }
-  @logbook.record(
-    Reading { step, arrangement: @deck.arrangement(), moment: @deck.moment(), marks },
-    @quota_holder(),
-  )
+  reading = Reading { step, arrangement: @deck.arrangement(), moment: @deck.moment(), marks }
+  @logbook.record(reading) catch OutOfReadings(_) { fail @over_quota("{max_readings} readings") }
   reject_suspects(edit @logbook)
 }
 

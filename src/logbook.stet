@@ -80,15 +80,15 @@ pub fn Logbook.set_tolerance(edit self, tolerance: Tolerance) { @tolerance = tol
 
 // ## Readings
 
-pub fn Logbook.record(edit self, reading: Reading, quota_holder: Str = "a test") {
+// A reading fails with this only if there's nothing else wrong with it.
+pub data OutOfReadings {}
+
+pub fn Logbook.record(edit self, reading: Reading) {
   if reading.marks.size != @pendulums.size {
     fail Refusal(:usage, "write {@read_usage(reading.step)}")
   }
 
-  if @readings.size >= max_readings {
-    fail Refusal(:full, "{quota_holder} may have {max_readings} readings")
-  }
-
+  if @readings.size >= max_readings { fail OutOfReadings {} }
   @readings.push(reading)
 }
 
