@@ -51,7 +51,7 @@ test "the result is the ship that the measurements came from" (
   }
 
   // The drafts are only to the millimetre, and half of one is 0.36 t.
-  found = inclining.finish().empty
+  found = inclining.finish(shown: none).empty
   expect (F64(found.mass) - F64(empty)).abs() < 0.8
   expect (F64(found.lcg) - lcg).abs() < 0.01
   expect (F64(found.vcg) - vcg).abs() < 0.015

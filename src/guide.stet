@@ -14,7 +14,7 @@ pub const no_test_open = "NEW <ship> to start a test, or OPEN <key> to return to
 const many_rejections = 5
 
 // `shown` is the figures of this architect's latest PREVIEW, if there was one.
-pub fn next_step(inclining: Inclining, shown: Outcome? = none) -> Text {
+pub fn prompt(inclining: Inclining, shown: Outcome?) -> Text {
   if inclining.stage is :finished(_) { return "REPORT, or QUIT" }
   if inclining.is_returning() {
     return out_of_steps(inclining) else move_back(inclining.deck)

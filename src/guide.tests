@@ -89,7 +89,7 @@ test "entries that are made just as the prompts ask give her true weight, in any
 
   // The drafts are only to the millimetre, and half of one is 0.369 t.
   _ = obey(edit inclining, [])
-  expect (inclining.finish().empty.mass.units - 1_440_000).abs() <= 369
+  expect (inclining.finish(shown: none).empty.mass.units - 1_440_000).abs() <= 369
 }
 
 // ## Readings and repeats

@@ -52,7 +52,7 @@ test "a gust costs the reading that it spoiled, and nothing else" (
   var inclining = begun_with(port, starboard, tolerance)
   _ = obey(edit inclining, pushes)
   expect rejected_steps(inclining) == [inclining.logbook.readings[spoiled].step]
-  expect (F64(inclining.finish().gm) - 2.5).abs() <= 0.002
+  expect (F64(inclining.finish(shown: none).gm) - 2.5).abs() <= 0.002
 }
 
 test "a gust's reading is rejected even if the others are out by almost half the tolerance" (
@@ -96,7 +96,7 @@ test "with one weight a side, a gust at a tilt holds up the result until that ti
     .ends_with("reading 3 is rejected; wind suspected: fore hung 20.0 mm to starboard of the line")
   _ = obey(edit inclining, [])
   expect rejected_steps(inclining) == [3]
-  expect inclining.finish().gm == 2.5
+  expect inclining.finish(shown: none).gm == 2.5
 }
 
 test "a gust that all but cancels the first tilt is rejected once she has been read to port too" {
@@ -110,7 +110,7 @@ test "a gust that all but cancels the first tilt is rejected once she has been r
   expect read(edit inclining).ends_with("too soon to tell which is wrong")
   _ = obey(edit inclining, [])
   expect rejected_steps(inclining) == [3]
-  expect inclining.finish().gm == 2.5
+  expect inclining.finish(shown: none).gm == 2.5
 }
 
 test "with one weight on a side, there's no result while a gust's reading counts" (
@@ -147,7 +147,7 @@ test "with one weight on a side, there's no result while a gust's reading counts
 
   _ = obey_with(edit inclining, (edit ship, _) => gust.read(edit ship, edit rng))
   expect not inclining.logbook.readings[spoiled].counts()
-  gm = inclining.finish().gm
+  gm = inclining.finish(shown: none).gm
 
   // Slips may cost a sound reading too, and make GM less exact.
   if slip == 0.0 {

@@ -266,7 +266,7 @@ pub fn Inclining.preview(self) -> Outcome {
 }
 
 // `shown` is the figures of the caller's latest PREVIEW, if there was one.
-pub fn Inclining.finish(edit self, shown: Outcome? = none) -> Outcome {
+pub fn Inclining.finish(edit self, shown: Outcome?) -> Outcome {
   claim if succeeds { @stage == :finished(result) and old @stage is :moving }
   claim if succeeds {
     @survey.is_empty_ship(result.empty, result.tested, @deck.weights.map(weight => weight.start))

@@ -74,7 +74,7 @@ fn Model.ask(edit self, person: Person, request: Request) {
     :report => (exchange(person.name, "REPORT"), @reply_to(who, "REPORT"))
   }
 
-  prompt = @opened[who].map(index => guide.next_step(@tests[index].inclining))
+  prompt = @opened[who].map(index => guide.prompt(@tests[index].inclining, shown: none))
   expect reply == "{expected}NEXT {prompt else guide.no_test_open}\n"
 }
 

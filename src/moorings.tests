@@ -46,7 +46,7 @@ test "moorings at the outermost tilts cost the readings that they held, and noth
   expect rejected_steps(inclining) == held
 
   // A millimetre is at most 1 in 64 of what one weight swings the shorter pendulum.
-  expect (F64(inclining.finish().gm) - 2.5).abs() <= 0.002 + 2.5 * slip / 64.0
+  expect (F64(inclining.finish(shown: none).gm) - 2.5).abs() <= 0.002 + 2.5 * slip / 64.0
 }
 
 // Each mooring comes taut at four fifths of the tilt, and so lets a check swing freely.
@@ -110,6 +110,6 @@ test "moorings that would shorten every swing alike never reach the result" (
     read(edit ship, if prompt.contains("moorings") { 0 } else { -swing * held / 100 })
   })
 
-  expect (F64(inclining.finish().gm) - 2.5).abs() <= 0.002
+  expect (F64(inclining.finish(shown: none).gm) - 2.5).abs() <= 0.002
   expect rejected_steps(inclining).is_empty()
 }

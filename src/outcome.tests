@@ -16,7 +16,7 @@ test "a steady wind throughout makes no difference" {
 test "free surfaces, trim and list all go into the center of gravity" {
   var inclining = inclined(calm)
   send_all(edit inclining, ["TANK fuel 40 10 0 1 147.6", "AFLOAT 2.1 1.9 1.025 -0.5"])
-  found = inclining.finish()
+  found = inclining.finish(shown: none)
   expect found.free_surface_correction == 0.1
   expect found.tested == Load { mass: 1476, lcg: 29.5, tcg: -0.022, vcg: 4.4 }
   expect found.empty == Load { mass: 1400, lcg: 29.998, tcg: -0.023, vcg: 4.474 }
@@ -42,7 +42,7 @@ test "figures that lead to no ship get no result, and can still be corrected" {
 
 test "nothing changes once the result is issued" {
   var inclining = inclined(calm)
-  _ = inclining.finish()
+  _ = inclining.finish(shown: none)
   for line in [
     "HULL 61 12 1",
     "ROW 3 2214 5.5 30 30 36.9",

@@ -55,5 +55,5 @@ pub fn show(saved: State, access: Access, view: View) -> Answer {
 
 pub fn prompt(saved: State, opened: Access?, shown: Outcome?) -> Text {
   access = opened else return guide.no_test_open
-  guide.next_step(saved.find(access) catch _ { panic("a test is never removed") }, shown)
+  guide.prompt(saved.find(access) catch _ { panic("a test is never removed") }, shown)
 }

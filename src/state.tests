@@ -17,7 +17,7 @@ test "a test can't be removed" {
 test "a test can be finished, and then can't be changed" {
   ready = inclined(calm)
   var finished = copy ready
-  _ = finished.finish()
+  _ = finished.finish(shown: none)
   expect is_allowed(ready, (state, access) => state.replace(access, finished))
   expect not is_allowed(finished, (state, access) => state.replace(access, ready))
 }

@@ -50,7 +50,7 @@ pub fn is_read_both_ways(inclining: Inclining) -> Bool {
 // ## Following the prompts
 
 // Returns the prompt for an architect who hasn't been shown a preview.
-pub fn next_prompt(inclining: Inclining) -> Text { guide.next_step(inclining) }
+pub fn next_prompt(inclining: Inclining) -> Text { guide.prompt(inclining, shown: none) }
 
 // Does as the prompts say while they name a move or a reading, each of which has to be accepted,
 // and returns the moves that they asked for. Each prompt for a reading is passed to `take_reading`,

@@ -59,5 +59,5 @@ pub fn Assortment.begun(self) -> Inclining {
 
 // The shortest swing that counts as a tilt is 20 mm, and the marks are to a tenth of one.
 pub fn expect_true_result(edit inclining: Inclining) {
-  expect (F64(inclining.finish().gm) - 2.5).abs() <= 0.01
+  expect (F64(inclining.finish(shown: none).gm) - 2.5).abs() <= 0.01
 }
