@@ -1,7 +1,6 @@
 // The test weights: where each one started, where it stands, and how it got there.
 import server/store
 import ./refusal { Refusal }
-import ./survey { Item }
 import ./units { Length, Load, Name, Position }
 
 pub const max_weights = 32
@@ -21,7 +20,7 @@ pub Deck is store.Row
 
 pub fn Deck.new() -> Deck { Deck {} }
 
-pub fn Deck.add(edit self, name: Name, start: Load, breadth: Length, surveyed: [Item]) {
+pub fn Deck.check_can_add(self, name: Name, start: Load, breadth: Length) {
   if @weights.any(weight => weight.name == name) {
     fail Refusal(
       :exists,
@@ -31,13 +30,10 @@ pub fn Deck.add(edit self, name: Name, start: Load, breadth: Length, surveyed: [
 
   if @weights.size >= max_weights { fail Refusal(:full, "a test may have {max_weights} weights") }
   check_on_deck(start.tcg, breadth)
-  if surveyed.first_where(item => item.removes(start)) is some(twin) {
-    fail Refusal(
-      :exists,
-      "those are the figures of {twin.name} in the survey; DROP ITEM it first, or it's taken off twice",
-    )
-  }
+}
 
+pub fn Deck.add(edit self, name: Name, start: Load, breadth: Length) {
+  @check_can_add(name, start, breadth)
   @weights.push(Weight { name, start, at: start.tcg })
 }
 

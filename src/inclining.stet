@@ -12,6 +12,7 @@ import ./readiness
 import ./refusal { Refusal }
 import ./screening
 import ./survey { Item, Survey }
+import ./twins
 import ./units { Label, Load, Mark, Name, Position, Tolerance }
 
 const max_runs = 10
@@ -103,7 +104,8 @@ pub fn Inclining.set_waterline(edit self, waterline: Waterline) -> Flotation {
 
 pub fn Inclining.add_item(edit self, item: Item) {
   @check_unfinished()
-  @survey.add(item, @deck.weights)
+  twins.check_item(item, @survey, @deck)
+  @survey.add(item)
 }
 
 pub type WeightChange = add(name: Name, start: Load) | drop(name: Name)
@@ -112,7 +114,11 @@ pub fn Inclining.change_weights(edit self, change: WeightChange) {
   @check_preparing()
   @check_returned()
   match change {
-    :add(name, start) => @deck.add(name, start, @hull.breadth(), @survey.items)
+    :add(name, start) => {
+      breadth = @hull.breadth()
+      twins.check_weight(name, start, breadth, @survey, @deck)
+      @deck.add(name, start, breadth)
+    }
     :drop(name) => @deck.drop(name)
   }
 

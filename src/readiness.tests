@@ -227,7 +227,7 @@ test "there's a result just when exact sums find a line, one tilt for both pendu
   lengths = [5_000, 4_000 + length_error]
 
   var deck = Deck(), logbook = Logbook()
-  deck.add("a", units.Load { mass: 7.38, lcg: 30, tcg: 0, vcg: 4 }, 24, [])
+  deck.add("a", units.Load { mass: 7.38, lcg: 30, tcg: 0, vcg: 4 }, 24)
   logbook.hang(Pendulum { name: "fore", length: Metres.units(lengths[0]) })
   logbook.hang(Pendulum { name: "aft", length: Metres.units(lengths[1]) })
 

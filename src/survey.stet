@@ -1,6 +1,5 @@
 // The survey of what's aboard, and the sum that takes the ship as tested to the empty ship.
 import server/store
-import ./deck { Weight }
 import ./refusal { Refusal }
 import ./units { Load, Mass, Metres, Name, Position, TonneMetres, Tonnes, Torque }
 
@@ -13,27 +12,22 @@ pub type Kind =
 
 pub data Item { name: Name, kind: Kind, load: Load }
 
-pub fn Item.removes(self, load: Load) -> Bool { @kind is :remove and @load == load }
-
 pub type Survey { pub readonly items: List<Item> = [], pub readonly is_complete: Bool = false }
 
 pub Survey is store.Row
 
 pub fn Survey.new() -> Survey { Survey {} }
 
-pub fn Survey.add(edit self, item: Item, test_weights: [Weight]) {
+pub fn Survey.check_can_add(self, item: Item) {
   if @items.any(other => other.name == item.name) {
     fail Refusal(:exists, "{item.name} is in the survey; use another name, or DROP ITEM it first")
   }
 
   if @items.size >= max_items { fail Refusal(:full, "a survey may have {max_items} items") }
-  if test_weights.first_where(weight => item.removes(weight.start)) is some(twin) {
-    fail Refusal(
-      :exists,
-      "those are the figures of the test weight {twin.name}, which is taken off already",
-    )
-  }
+}
 
+pub fn Survey.add(edit self, item: Item) {
+  @check_can_add(item)
   @items.push(item)
 }
 
