@@ -1,12 +1,13 @@
-// Decides what the architect should do next. It's advice: any command that's allowed is accepted.
-import ./deck { Arrangement, Deck, max_moves, Weight }
+// Words the prompt that says what the architect should do next, with plan.stet to choose the moves.
+// It's advice: any command that's allowed is accepted.
+import ./deck { max_moves }
 import ./fit
 import ./inclining { Inclining }
 import ./logbook { Cause, Logbook, max_readings, Reading }
 import ./outcome { Outcome }
+import ./plan { Shift }
 import ./protocol { Verb }
 import ./readiness { Side }
-import ./units { Length, Metres, Name, Position }
 
 pub const no_test_open = "NEW <ship> to start a test, or OPEN <key> to return to one"
 
@@ -17,7 +18,7 @@ const many_rejections = 5
 pub fn prompt(inclining: Inclining, shown: Outcome?) -> Text {
   if inclining.stage is :finished(_) { return "REPORT, or QUIT" }
   if inclining.is_returning() {
-    return out_of_steps(inclining) else move_back(inclining.deck)
+    return out_of_steps(inclining) else move_command(plan.move_home(inclining.deck))
   }
 
   preparation(inclining)
@@ -121,14 +122,9 @@ fn repeat(inclining: Inclining) -> Text? {
   }
 
   rejected = try waiting.first()
-  for i, weight in inclining.deck.weights {
-    place = rejected.arrangement[i]
-    if weight.at != place {
-      return "{move_command(weight, place)} to repeat reading {rejected.step}"
-    }
-  }
-
-  panic("a weight stands somewhere else than it did for that reading")
+  shift = plan.move_toward(rejected.arrangement, inclining.deck)
+    else panic("a weight stands somewhere else than it did for that reading")
+  "{move_command(shift)} to repeat reading {rejected.step}"
 }
 
 table precaution(cause: Cause) -> Str {
@@ -169,13 +165,13 @@ fn move_or_finish(inclining: Inclining, shown: Outcome?) -> Text {
   match obstacle {
     :not_returned => {
       side: Side = if deck.moment() > 0 { :starboard } else { :port }
-      move_further(side, deck, inclining.logbook)
+      move_further(side, inclining)
         else move_to_check([side], inclining)
-        else move_back(deck)
+        else move_command(plan.move_home(deck))
     }
     // A mooring may be why she tilted too little, and a reading to the other side would show that.
-    :not_tilted(side, _) => move_further(side, deck, inclining.logbook)
-      else move_further(if side is :port { :starboard } else { :port }, deck, inclining.logbook)
+    :not_tilted(side, _) => move_further(side, inclining)
+      else move_further(if side is :port { :starboard } else { :port }, inclining)
       else or_abandon("{Verb.move.usage()} to {side.name}, since {obstacle.text()}", inclining)
     // A check is needed anyway, and may show which reading is wrong.
     :not_straight => move_to_check(Side.all, inclining)
@@ -200,103 +196,14 @@ fn finish(inclining: Inclining, shown: Outcome?) -> Text {
   "FINISH, which is final, so check the PREVIEW and the REPORT first"
 }
 
-// Returns none if she's on her way back from this side, or no weight is left to cross.
-fn move_further(side: Side, deck: Deck, logbook: Logbook) -> Text? {
-  crossing = deck.weights.filter(weight => side.sign * weight.start.tcg.units < 0)
-  stopping = weight_to_stop(crossing)
-  to_cross =
-    crossing.filter(weight => weight.is_home() or (weight.name == stopping and weight.at == 0))
-  so_far = side.sign * deck.moment()
-  reach = so_far + to_cross.sum(
-    weight => weight.start.mass.units * (weight.at.units + weight.start.tcg.units).abs()
-  )
-  furthest = logbook.counted().map(earlier => side.sign * earlier.moment).max() else so_far
-
-  // A repeat may have called her back before she had tilted far enough.
-  was_cut_short = furthest < reach and lacks_tilt(side, logbook)
-  if furthest > so_far and not was_cut_short { return none }
-  weight = try to_cross.first()
-  move_command(
-    weight,
-    if weight.name == stopping and weight.is_home() { 0 } else { -weight.start.tcg },
-  )
+fn move_further(side: Side, inclining: Inclining) -> Text? {
+  move_command(try plan.move_further(side, inclining.deck, inclining.logbook))
 }
 
-// Returns the weight, if any, whose one move would take her from too little tilt for a check to too
-// much. It stops on the centerline, which is always in between. That's on the way out, since tilts
-// that moorings hold would outvote a check that came after them.
-fn weight_to_stop(crossing: [Weight]) -> Name? {
-  moments = crossing.map(weight => 2 * weight.start.mass.units * weight.start.tcg.units.abs())
-  largest = moments.sum()
-  var so_far = 0
-  for i, moment in moments {
-    so_far += moment
-    if readiness.is_check(so_far, largest) { return none }
-    if 2 * so_far > largest { return crossing[i].name }
-  }
-
-  none
-}
-
-fn lacks_tilt(side: Side, logbook: Logbook) -> Bool {
-  upright = logbook.counted().last_where(earlier => earlier.moment == 0) else return false
-  not readiness.has_tilted(side, upright, logbook)
-}
-
-fn move_back(deck: Deck) -> Text {
-  weight = deck.weights.first_where(weight => not weight.is_home()) else panic("a weight is away")
-  move_command(weight, weight.start.tcg)
-}
-
-fn move_command(weight: Weight, to: Metres) -> Text { "MOVE {weight.name} {weight.at} {to}" }
-
-// ## A check that the usual pattern didn't give
-
-// Returns none unless one of these sides lacks its check, and she's home or on her way to it. From
-// anywhere else she comes home first, which may well give the check.
 fn move_to_check(sides: [Side], inclining: Inclining) -> Text? {
-  (weights, logbook) = (inclining.deck.weights, inclining.logbook)
-  side = try sides.first_where(each_side => not readiness.is_checked(each_side, logbook))
-  largest = try readiness.largest_tilt(side, logbook)
   breadth = inclining.hull.breadth() catch _ { panic("the HULL is asked for first") }
-  places = try places_for_check(side, largest, weights, breadth)
-
-  is_on_her_way = every i in 0..weights.size { weights[i].is_home() or weights[i].at == places[i] }
-  if not is_on_her_way { return none }
-  for i, weight in weights {
-    if weight.at != places[i] {
-      return "{move_command(weight, places[i])} to check reading {largest.step}"
-    }
-  }
-
-  none
+  planned = try plan.move_to_check(sides, inclining.deck, inclining.logbook, breadth)
+  "{move_command(planned.shift)} to check reading {planned.checked_step}"
 }
 
-// Aims at half the largest moment, with no weight further out than it was then, or failing that
-// anywhere on the deck. If a millimetre is too coarse for that, it aims at twice the moment, which
-// makes the old largest tilt the check.
-fn places_for_check(
-  side: Side,
-  largest: Reading,
-  weights: [Weight],
-  breadth: Length,
-) -> Arrangement? {
-  most = side.sign * largest.moment
-  edge = breadth.units / 2  // A saved test's HULL may be too narrow for that reading.
-  as_before = largest.arrangement.map(place => min(side.sign * place.units, edge))
-  anywhere = List.filled(weights.size, edge)
-
-  for (aim, limits) in [(most / 2, as_before), (most / 2, anywhere), (2 * most, anywhere)] {
-    var moment = 0, places: Arrangement = []
-    for i, weight in weights {
-      (mass, home) = (weight.start.mass.units, side.sign * weight.start.tcg.units)
-      travel = max(0, min((aim - moment + mass / 2) / mass, limits[i] - home))
-      moment += mass * travel
-      places.push(Position(Metres.units(side.sign * (home + travel))))
-    }
-
-    if readiness.is_check(moment, most) or readiness.is_check(most, moment) { return places }
-  }
-
-  none
-}
+fn move_command(shift: Shift) -> Text { "MOVE {shift.weight.name} {shift.weight.at} {shift.to}" }
