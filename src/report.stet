@@ -25,23 +25,28 @@ pub fn lines(inclining: Inclining) -> List<Text> {
   claim gives_every_reason(result, inclining.logbook)
   claim every run in inclining.abandoned { gives_every_reason(result, run.logbook) }
 
-  earlier_runs(inclining) + present_run(inclining)
+  abandoned_runs(inclining.abandoned) + present_run(inclining)
 }
 
 fn present_run(inclining: Inclining) -> List<Text> {
   claim gives_every_reason(result, inclining.logbook)
 
+  number = inclining.abandoned.size + 1
+  moves = split_moves(inclining.deck, inclining.logbook)
+  heading: List<Text> = if number > 1 { ["== Run {number}, the present one"] } else { [] }
   entered = section("Hull", particulars(inclining.hull))
     + section("Flotation table", flotation_table(inclining.hull))
     + section("Survey", items(inclining.survey))
     + section("Test weights", weights(inclining.deck))
     + section("Pendulums", pendulums(inclining.logbook))
-    + section("Moves and readings", steps(inclining.deck, inclining.logbook, is_fitted: true))
+    + section("Moves and readings", fitted_steps(moves.own, inclining.logbook))
   rejected = section("Rejected readings", rejections(inclining.logbook))
-  entered + rejected + section("Result", match inclining.stage {
-    :finished(issued) => results(issued)
+  issued = section("Result", match inclining.stage {
+    :finished(figures) => results(figures)
     :preparing | :moving => ["not issued"]
   })
+
+  moves_home(number - 1, moves.home) + heading + entered + rejected + issued
 }
 
 fn section(title: Str, body: List<Text>) -> List<Text> {
@@ -111,40 +116,65 @@ fn pendulums(logbook: Logbook) -> List<Text> {
 
 // ## The moves
 
-// A run starts with a reading, so any moves before that took the last run's weights home.
-fn is_move_home(move: Move, logbook: Logbook) -> Bool {
-  first = logbook.readings.first() else return true
-  move.step < first.step
+// A run's deck has the moves that took the weights home after the run before, and then its own.
+data Moves { home: [Move], own: [Move] }
+
+// A run starts with a reading, so its own moves are those after that.
+fn split_moves(deck: Deck, logbook: Logbook) -> Moves {
+  first = logbook.readings.first() else return Moves { home: deck.moves, own: [] }
+  at = deck.moves.partition_point(move => move.step < first.step)
+  Moves { home: deck.moves[..at], own: deck.moves[at..] }
 }
 
-fn steps(deck: Deck, logbook: Logbook, is_fitted: Bool) -> List<Text> {
+fn moves_home(after_run: Int, moves: [Move]) -> List<Text> {
+  if moves.is_empty() { return [] }
+  section("Moves home after run {after_run}", moves.flat_map(move => move_row(move)))
+}
+
+fn steps(moves: [Move], logbook: Logbook) -> List<Text> {
+  tabulate(steps_heading(logbook), in_step_order(moves, logbook, reading_row))
+}
+
+// Each reading also has its tilt, and how far it is from the line through those that count.
+fn fitted_steps(moves: [Move], logbook: Logbook) -> List<Text> {
   counted = logbook.counted()
-  line = if is_fitted and not counted.is_empty() { some(Fit(counted)) } else { none }
-  fit_heading: List<Text> = if is_fitted { ["tilt deg", "off line mm"] } else { [] }
-  own_moves = deck.moves.filter(move => not is_move_home(move, logbook))
-  rows = own_moves.map(move => (move.step, move_row(move)))
-    + logbook.readings.map(reading => (reading.step, reading_row(reading, line, logbook.pendulums)))
-  marks = logbook.pendulums.map(pendulum => "{pendulum.name} mm")
-  tabulate(
-    ["step", "moment t.m"] + marks + fit_heading,
-    rows.sorted_by(row => row.0).map(row => row.1),
-  )
+  line = if counted.is_empty() { none } else { some(Fit(counted)) }
+  rows = in_step_order(moves, logbook, reading => {
+    reading_row(reading) + fit_cells(reading, line, logbook.pendulums)
+  })
+
+  tabulate(steps_heading(logbook) + ["tilt deg", "off line mm"], rows)
+}
+
+fn steps_heading(logbook: Logbook) -> List<Text> {
+  ["step", "moment t.m"] + logbook.pendulums.map(pendulum => "{pendulum.name} mm")
+}
+
+fn in_step_order(
+  moves: [Move],
+  logbook: Logbook,
+  row_for: fn(Reading) -> List<Text>,
+) -> List<List<Text>> {
+  rows = moves.map(move => (move.step, move_row(move)))
+    + logbook.readings.map(reading => (reading.step, row_for(reading)))
+  rows.sorted_by(row => row.0).map(row => row.1)
 }
 
 fn move_row(move: Move) -> List<Text> {
   ["{move.step} move {move.weight} from {move.from} to {move.to}"]
 }
 
-fn reading_row(reading: Reading, fitted: Fit?, hung: [Pendulum]) -> List<Text> {
+fn reading_row(reading: Reading) -> List<Text> {
   title = if reading.counts() { "reading" } else { "reading, REJECTED" }
   var cells: List<Text> = ["{reading.step} {title}", "{to_tonne_metres(reading.moment)}"]
   for mark in reading.marks { cells.push("{mark}") }
-  if fitted is some(line) {
-    cells.push(line.tilt(reading, hung).round_to(2).to_fixed(2))
-    cells.push(line.largest_deviation(reading).to_fixed(1))
-  }
-
   cells
+}
+
+// There's no line while no reading counts.
+fn fit_cells(reading: Reading, fitted: Fit?, hung: [Pendulum]) -> List<Text> {
+  line = fitted else return []
+  [line.tilt(reading, hung).round_to(2).to_fixed(2), line.largest_deviation(reading).to_fixed(1)]
 }
 
 fn rejections(logbook: Logbook) -> List<Text> {
@@ -164,20 +194,11 @@ pub fn rejection(reading: Reading, reason: Reason) -> Text {
 
 // ## Abandoned runs
 
-// Returns nothing for a test that has never been abandoned.
-fn earlier_runs(inclining: Inclining) -> List<Text> {
-  claim every run in inclining.abandoned { gives_every_reason(result, run.logbook) }
+fn abandoned_runs(runs: [AbandonedRun]) -> List<Text> {
+  claim every run in runs { gives_every_reason(result, run.logbook) }
 
   var written = List<Text>()
-  for i, run in inclining.abandoned {
-    written += abandoned_run(i + 1, run)
-    written += match inclining.abandoned.get(i + 1) {
-      some(next) => moves_home(i + 1, next.deck, next.logbook)
-      none =>
-        moves_home(i + 1, inclining.deck, inclining.logbook) + ["== Run {i + 2}, the present one"]
-    }
-  }
-
+  for i, run in runs { written += abandoned_run(i + 1, run) }
   written
 }
 
@@ -185,18 +206,13 @@ fn earlier_runs(inclining: Inclining) -> List<Text> {
 fn abandoned_run(number: Int, run: AbandonedRun) -> List<Text> {
   claim gives_every_reason(result, run.logbook)
 
-  section("Run {number}, abandoned", ["remark: {run.remark}"] + drafts(run.waterline))
+  moves = split_moves(run.deck, run.logbook)
+  moves_home(number - 1, moves.home)
+    + section("Run {number}, abandoned", ["remark: {run.remark}"] + drafts(run.waterline))
     + section("Run {number}: test weights", weights(run.deck, "left at m"))
     + section("Run {number}: pendulums", pendulums(run.logbook))
-    + section("Run {number}: moves and readings", steps(run.deck, run.logbook, is_fitted: false))
+    + section("Run {number}: moves and readings", steps(moves.own, run.logbook))
     + section("Run {number}: rejected readings", rejections(run.logbook))
-}
-
-// The deck and the logbook are those of the next run.
-fn moves_home(number: Int, deck: Deck, logbook: Logbook) -> List<Text> {
-  moves = deck.moves.filter(move => is_move_home(move, logbook))
-  if moves.is_empty() { return [] }
-  section("Moves home after run {number}", moves.flat_map(move => move_row(move)))
 }
 
 // ## The result
