@@ -8,7 +8,7 @@ import system
 import tasks
 import server/listener
 import server/saved_state
-import ./preview
+import ./preview_proof
 import ./privacy
 import ./replies
 import ./state { database, State }

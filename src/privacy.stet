@@ -7,7 +7,7 @@ import ./replies { View }
 import ./state { Access, State, TestId }
 import ./units { Label }
 
-// A case for each function of replies.stet. Add one for each new function there.
+// A case for each function of replies.stet that takes the State. Add one for each new one there.
 pub type Use =
   | start(ship: Label)
   | apply(Command, shown: Outcome?)

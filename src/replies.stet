@@ -1,5 +1,6 @@
 // Everything that the dialogue does with the stored tests. These functions use no network or disk,
-// so that privacy.stet can prove that each keeps to one test. Give a new one a case there.
+// so that privacy.stet can prove that each keeps to one test. A new one that takes the State needs
+// a case there.
 import ./commands
 import ./guide
 import ./inclining { Inclining }
@@ -30,6 +31,10 @@ pub fn apply(edit saved: State, access: Access, command: Command, shown: Outcome
 }
 
 pub fn preview(saved: State, access: Access) -> Outcome { saved.find(access).preview() }
+
+pub fn preview_answer(figures: Outcome) -> Answer {
+  Answer { summary: "preview, not issued: {figures.summary()}", details: report.results(figures) }
+}
 
 // The other ways to look at a test without changing it.
 pub type View = opening | deck | report

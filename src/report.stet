@@ -7,7 +7,6 @@ import ./inclining { Inclining }
 import ./layout { columns }
 import ./logbook { Logbook, Pendulum, Reading, Reason }
 import ./outcome { Outcome }
-import ./protocol { Answer }
 import ./survey { Survey }
 import ./units { Load, to_tonne_metres }
 
@@ -217,11 +216,7 @@ fn abandoned_run(number: Int, run: AbandonedRun) -> List<Text> {
 
 // ## The result
 
-pub fn preview(figures: Outcome) -> Answer {
-  Answer { summary: "preview, not issued: {figures.summary()}", details: results(figures) }
-}
-
-fn results(found: Outcome) -> List<Text> {
+pub fn results(found: Outcome) -> List<Text> {
   heights: List<Text> = [
     "KM {found.km} m, GM {found.gm} m, free surface correction {found.free_surface_correction} m",
   ]

@@ -10,7 +10,6 @@ import ./outcome { Outcome }
 import ./protocol { Answer, Command, Request }
 import ./refusal { Refusal }
 import ./replies
-import ./report
 import ./state { Access, database }
 import ./units { Label }
 
@@ -100,7 +99,8 @@ fn Session.run(edit self, request: Request) -> Turn {
   // an OPEN. Every command is given them.
   claim if succeeds and request is :preview {
     any replies.preview(_, _) returned figures {
-      @opened?.shown == some(figures) and result == :go_on(protocol.ok(report.preview(figures)))
+      @opened?.shown == some(figures)
+        and result == :go_on(protocol.ok(replies.preview_answer(figures)))
     }
   } else if succeeds and request is :new(_) | :open(_) {
     @opened?.shown is none
@@ -155,7 +155,7 @@ fn Session.preview(edit self) -> Answer {
   access = @open_test().access
   figures = replies.preview(database.state(), access)
   @opened = OpenTest { access, shown: figures }
-  report.preview(figures)
+  replies.preview_answer(figures)
 }
 
 fn Session.open_test(self) -> OpenTest {

@@ -5,6 +5,7 @@ import ../inclining { Inclining }
 import ../logbook { Cause }
 import ../protocol
 import ../readiness { Side }
+import ../replies
 import ../report
 import ../units
 
@@ -13,7 +14,7 @@ pub fn send(edit inclining: Inclining, line: Str) -> Text {
   var draft = copy inclining
   answer = match protocol.parse(line) {
     :command(command) => commands.run(edit draft, command, none)
-    :preview => report.preview(draft.preview())
+    :preview => replies.preview_answer(draft.preview())
     else => panic("that isn't a command")
   } catch refusal {
     return protocol.refused(refusal).trim_end()
