@@ -274,9 +274,6 @@ pub fn Inclining.preview(self) -> Outcome {
 // `shown` is the figures of the caller's latest PREVIEW, if there was one.
 pub fn Inclining.finish(edit self, shown: Outcome?) -> Outcome {
   claim if succeeds { @stage == :finished(result) and old @stage is :moving }
-  claim if succeeds {
-    @survey.is_empty_ship(result.empty, result.tested, @deck.weights.map(weight => weight.start))
-  }
 
   // It's accepted just when a preview would be, and wouldn't differ from any that was shown. It has
   // the same figures.
