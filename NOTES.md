@@ -30,14 +30,17 @@ None.
 **Readings and the result**
 - The pendulums have to be read before a run's first move, and after its last.
 - Every counted reading is judged again after each READ or STRIKE, so one that passed at first may be rejected later.
+- When the readings bend, the server looks for a line that more than half of them share, at three or more moments, and rejects the others. Moments within a fifth of each other count as one.
+- If the pendulums are off by different tilts, a pendulum is blamed, unless they're all beyond the tolerance to the same side. If she fell short at the far end of a tilt, a mooring is suspected, and otherwise wind.
 - While all that's amiss is that the outermost tilt to a side fell short, by more than three times the tolerance, no other reading is rejected.
 - Any later counted reading with every weight in the same place is a repeat, even if it was taken before the rejection.
-- A missing check is the last reason for `ERR early`, and the refusal names each side that lacks one.
-- PREVIEW is early before BEGIN, between runs and with no test open, and late after FINISH.
+- A check's pendulums needn't have swung ten times the tolerance. A missing check is the last reason for `ERR early`, and the refusal names each side that lacks one.
+- A center outside the hull gets `ERR implausible`, which names each figure that's outside, and I can correct my entries and go on. The figures are judged to the millimetre, and one that's right on a limit is inside. A surveyed item may lie anywhere.
+- Until FINISH, the report says `not issued`. PREVIEW is early before BEGIN, between runs and with no test open, and late after FINISH.
 - FINISH is stale only if there's no other reason to refuse it. The figures that I was last shown still count after a PREVIEW that's refused, and after an ABANDON. A change that leaves them all as they were, or that's undone, needs no new PREVIEW.
 
 **Between runs**
-- ABANDON moves no weight and takes no step number.
+- ABANDON moves no weight and takes no step number, and steps count on through the whole test.
 - While a weight is away after ABANDON, any move on the deck is accepted, and AFLOAT, WEIGHT, DROP WEIGHT and BEGIN are early. Every other entry may be changed at once, and a SURVEYED counts.
 - After ABANDON, the prompts ask for the AFLOAT last, and the report shows the old drafts until then.
 - A STRIKE of an abandoned run's reading is early between runs, and late once the next has begun.
@@ -48,9 +51,10 @@ None.
 - When a repeat is rejected too, the prompt offers STRIKE for any earlier readings that were wrong. If the wind or a pendulum was blamed, it says to check both the wind and the moorings.
 - When the pendulums show different tilts, the prompt offers more readings as well as a change of length, since slips in the marks can cause that too.
 - If she has tilted too little to one side, the prompt takes her further while there are weights to do it. Once there are none, it leads to the other side before it asks for more tilt.
+- Two or more like weights a side give the checks as they cross one by one. With any others, the prompts stop a weight on the centerline on its way out, where that's needed.
 - For a check that the usual pattern didn't give, the prompt starts from the starting arrangement, once she has been tilted both ways, and aims at half the largest moment. If a millimetre's travel is too coarse for that, it aims at twice that moment. If no place on the deck will do, it says what's wanting and names no move.
 
 **Lines and quotas**
 - Before a NEW or an OPEN, a tab, a carriage return or a form feed counts as a space, and a byte that isn't UTF-8 as a character outside ASCII. With no test open, a line that isn't a command ends the connection.
 - A test may have 2,000 rows, 2,000 items, 32 weights and 8 pendulums. A line may have 1,024 bytes, and a connection may be idle for two hours. An address may start 100 tests in a day, and a restart of the server begins that count again.
-- Until I abandon a run, the refusals call a run's quotas the test's. If I spend all 2,000 moves between runs and a weight is still away, the test can't go on.
+- Until I abandon a run, the refusals call a run's quotas the test's. The moves home count toward the next run's quota. If I spend all 2,000 moves between runs and a weight is still away, the test can't go on.

@@ -4,15 +4,18 @@ allow, a crowd of architects, kills, a clean stop and earlier builds' data. The 
 PROGRAM and PORT."""
 import os
 import random
+import re
 import socket
 import subprocess
 import tarfile
+import textwrap
 import time
 from concurrent.futures import ThreadPoolExecutor
 from pathlib import Path
 
 PORT = int(os.environ["PORT"])
-EXAMPLE = (Path(__file__).parent.parent / "examples/barge.txt").read_text().splitlines()
+PROJECT = Path(__file__).parent.parent
+EXAMPLE = (PROJECT / "examples/barge.txt").read_text().splitlines()
 DRAFTS = "AFLOAT 2.05 1.95 1.025 0.2"
 
 
@@ -57,6 +60,16 @@ def example():
     architect = Architect()
     replies = [architect.send(request) for request in EXAMPLE[:-1]]
     assert "1402.000 t; LCG 30.261 m, TCG 0.009 m, VCG 4.482 m" in replies[-2]
+
+
+def readme_example():
+    """Types the lines that README.md marks, which have to get just the replies that it shows."""
+    turns = re.findall(r"^    > (.*)\n((?:    [^>].*\n)*)", (PROJECT / "README.md").read_text(), re.M)
+    assert [request for request, _ in turns if request != "PREVIEW"] == EXAMPLE[:-2]
+    architect = Architect()
+    for request, shown in turns:
+        reply = f"{architect.send(request)}NEXT {architect.prompt}"
+        assert not shown or reply == textwrap.dedent(shown), f"{request} gave {reply}"
 
 
 def name(number):
@@ -302,6 +315,7 @@ def main():
 
     try:
         example()
+        readme_example()
         key = largest_test()
         crowd(100)
         kill(key)
